@@ -42,8 +42,8 @@ pub fn phrase(source: Str) -> Phrase {
   Phrase { word: word_named(source) }
 }
 
-fn word_named(name: Str) -> Word {
-  Word.from_name(name.replace(" ", "_")) else panic("a recipe has a word that isn't in Word")
+pub fn word_named(name: Str) -> Word {
+  Word.from_name(name.replace(" ", "_")) else panic("a word that isn't in Word")
 }
 
 // Reads a line of this program's own recipes, such as "[fold in] [2 egg].".

@@ -1,0 +1,118 @@
+// Everyone who might have translated the recipe. A puzzle has six of them.
+import ./failings { Failing, Pair, Pairs }
+import ./lines { word_named }
+import ./words { Word }
+
+// No two names have the same initial, since solvers write just that.
+pub table Translator | full_name: Str | language: Str     | habit: Str {
+  agnes              | "Agnes Ploom"  | "Hemmish"         | "Confuses eggs with buttons, and the kitchen with the sewing room."
+  bertil             | "Bertil Quill" | "High Ovolese"    | "Turns anything round into a bird, and birds into round things."
+  cosima             | "Cosima Twyce" | "Dittonian"       | "Doubles the number of whatever has wings."
+  dorian             | "Dorian Pell"  | "Court Pardonese" | "Cannot tell kitchen work from good manners."
+  edda               | "Edda Murn"    | "Low Mumbric"     | "Listens through the wall, and writes down something that rhymes."
+  fergus             | "Fergus Keel"  | "Old Brinish"     | "Has been at sea so long that he mixes it up with the land."
+  greta              | "Greta Nott"   | "Contrarian"      | "Says the opposite, with great confidence."
+  hollis             | "Hollis Gale"  | "Drizzlandic"     | "Mistakes anything that pours for the weather, and the reverse."
+  ivo                | "Ivo Tremolo"  | "Oompahric"       | "Cannot tell a kitchen from a concert hall."
+  juniper            | "Juniper Voss" | "Upper Snootch"   | "Promotes whatever is humble, and humbles whatever is grand."
+  kasimir            | "Kasimir Byre" | "Mooravian"       | "Takes anything with a handle for a farm animal, and the reverse."
+  lotte              | "Lotte Moor"   | "Extravian"       | "Adds one, for luck, to the number of anything hollow."
+  milo               | "Milo Trott"   | "Quadric"         | "Counts legs, so he multiplies whatever has four of them by four."
+}
+
+pub fn Translator.initial(self) -> Str { @full_name[..1] }
+
+pub fn Translator.first_name(self) -> Str { @full_name.cut(' ').0 }
+
+// The lists share words on purpose. Two translators' order only shows if they can touch one phrase.
+fn read_failing(translator: Translator) -> Failing {
+  match translator {
+    :agnes => :swaps(pairs("""
+      egg/button cup/thimble spoon/needle pot/hat pan/slipper oven/wardrobe end/sleeve piece/patch
+      minute/inch lemon/moth carrot/sock duck/mitten pear/boot
+      flour/lace butter/velvet dough/wool honey/silk
+      chop/hem bake/iron stir/knit knead/darn peel/unbutton keep/mend sprinkle/weave
+      soft/woolly golden/striped burnt/threadbare warm/tight yourself/the_tailor
+      """))
+    :bertil => :swaps(pairs("""
+      egg/goose plum/pigeon apple/owl onion/penguin potato/duck lemon/canary walnut/wren
+      plate/pelican button/hen moon/swan pearl/peacock cannonball/gull drum/linnet sun/rooster
+      porthole/parrot
+      """))
+    :cosima => :miscounts(:doubles, listed("""
+      goose pigeon owl penguin duck canary wren pelican hen swan peacock gull linnet rooster parrot
+      angel bat beetle butterfly dragon moth
+      """))
+    :dorian => :swaps(pairs("""
+      preheat/apologize_to beat/forgive chop/flatter slice/curtsy_to peel/excuse mash/console
+      knead/embrace fry/congratulate bake/thank melt/serenade stir/greet squeeze/compliment
+      add/welcome keep/invite lick/kiss sweep/escort mop/salute use/borrow iron/visit hurry/admire
+      """))
+    :edda => :swaps(pairs("""
+      spoon/moon plum/drum pear/bear bowl/mole cup/pup pot/yacht hat/bat goose/moose hen/wren
+      carrot/parrot boat/goat chair/hare door/oar end/friend minute/linnet mitten/kitten flute/boot
+      needle/beetle piece/fleece milk/silk honey/money dough/snow fog/grog rain/champagne
+      beat/greet chop/mop keep/sweep save/shave leave/weave blame/tame lick/kick
+      cold/old last/vast yourself/an_elf me/a_flea a_stranger/a_ranger
+      """))
+    :fergus => :swaps(pairs("""
+      pan/boat pot/bucket oven/lighthouse spoon/oar onion/cannonball apple/pearl pigeon/gull
+      door/porthole chair/hammock kitchen/harbor end/anchor piece/plank bowl/barrel
+      water/grog flour/sand cream/foam salt/seaweed
+      stir/row sift/hoist greet/salute leave/maroon simmer/sink save/rescue share/plunder
+      warm/damp golden/rusty good/seasick yourself/the_admiral a_stranger/a_mermaid me/a_pirate
+      """))
+    :greta => :swaps(pairs("""
+      end/beginning moon/sun pup/kitten hat/boot hour/instant door/wall
+      sugar/salt water/fire rain/sunshine thunder/silence
+      add/remove melt/freeze keep/lose save/spend leave/fetch remember/forget forgive/blame
+      hurry/delay share/hide knit/unravel hoist/sink thank/scold greet/ignore feed/starve
+      warm/cold soft/hard last/first good/wicked burnt/raw open/shut damp/dry tight/loose
+      yourself/everyone_else me/nobody the_admiral/a_pirate
+      """))
+    :hollis => :swaps(pairs("""
+      flour/snow sugar/hail milk/fog water/rain cream/mist honey/sunshine salt/frost yeast/thunder
+      cinnamon/drizzle sand/sleet grog/wind champagne/lightning
+      """))
+    :ivo => :swaps(pairs("""
+      pot/tuba pan/banjo bowl/drum oven/piano carrot/flute thimble/bell minute/waltz hour/opera
+      end/encore bucket/trombone chair/cello plate/cymbal
+      sugar/jazz thunder/applause butter/rosin
+      beat/conduct simmer/hum slice/pluck fry/rehearse pour/serenade use/play remember/whistle
+      warm/loud last/shrill open/tuneless me/the_choir your_sister/a_soprano
+      """))
+    :juniper => :swaps(pairs("""
+      cup/goblet hat/crown chair/throne kitchen/palace oven/dragon duck/swan hen/peacock
+      pigeon/angel boat/yacht button/pearl kitten/lion pup/wolf goat/unicorn minute/century
+      moth/butterfly water/champagne wool/velvet salt/caviar sand/gold
+      slice/knight add/appoint keep/inherit sprinkle/anoint leave/banish forgive/pardon
+      good/royal burnt/antique old/historic yourself/the_queen the_tailor/the_bishop
+      your_sister/the_duchess
+      """))
+    :kasimir => :swaps(pairs("""
+      cup/pig pan/cow pot/donkey spoon/goat bucket/sheep door/bull oar/duck bell/hen
+      """))
+    :lotte => :miscounts(:adds_one, listed("""
+      cup pot pan bowl thimble hat slipper boot sock mitten bucket barrel boat yacht drum tuba bell
+      goblet flute trombone
+      """))
+    :milo => :miscounts(:quadruples, listed("""
+      bear mole pup moose goat hare kitten lion wolf unicorn dragon pig cow donkey sheep bull chair
+      throne
+      """))
+  }
+}
+
+fn pairs(source: Str) -> Pairs {
+  source.words().map(both => {
+    (left, some(right)) = both.cut('/') else panic("a pair has no slash")
+    Pair { left: word_named(left), right: word_named(right) }
+  })
+}
+
+fn listed(source: Str) -> List<Word> { source.words().map(name => word_named(name)) }
+
+// This is a constant, so a misspelled word stops the build.
+const all_failings: List<Failing> = Translator.all.map(translator => read_failing(translator))
+
+pub fn Translator.failing(self) -> Failing { all_failings[Int(self)] }
