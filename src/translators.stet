@@ -103,7 +103,7 @@ fn read_failing(translator: Translator) -> Failing {
   }
 }
 
-fn pairs(source: Str) -> Pairs {
+pub fn pairs(source: Str) -> Pairs {
   source.words().map(both => {
     (left, some(right)) = both.cut('/') else panic("a pair has no slash")
     Pair { left: word_named(left), right: word_named(right) }

@@ -1,0 +1,30 @@
+// Small puzzles that tests can write by hand.
+import ./failings { Failing }
+import ./lines { line }
+import ./puzzle { Card, Cards, Entry, Puzzle }
+import ./translators { Translator, pairs }
+
+// Cards for Agnes to Fergus, who swap just the given pairs.
+pub fn cards_of(swaps: [Str; 6]) -> Cards {
+  card = List.filled_by(6, at => Card {
+    translator: Translator.all[at],
+    failing: Failing.swaps(pairs(swaps[at])),
+  })
+
+  [card[0], card[1], card[2], card[3], card[4], card[5]]
+}
+
+// Each memory is an original and what was printed.
+pub fn puzzle_of(cards: Cards, memories: [(Str, Str)]) -> Puzzle {
+  entries = memories.map(((original, printed)) => Entry {
+    printed: line(printed),
+    remembered: line(original),
+  })
+
+  Puzzle { cards, entries }
+}
+
+// Only the order ABCDEF gets an apple all the way to an egg.
+pub fn relay() -> Cards {
+  cards_of(["apple/bowl", "bowl/carrot", "carrot/chair", "chair/cup", "cup/door", "door/egg"])
+}
