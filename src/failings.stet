@@ -83,6 +83,22 @@ pub fn Failing.undo(self, phrase: Phrase) -> Phrase? {
   }
 }
 
+// How many pairs or words a card has to list.
+pub fn Failing.size(self) -> Size {
+  match self {
+    :swaps(pairs) => pairs.size
+    :miscounts(_, words) => words.size
+  }
+}
+
+// Drops the entries that have none of the wanted words.
+pub fn Failing.limited_to(self, is_wanted: fn(Word) -> Bool) -> Failing {
+  match self {
+    :swaps(pairs) => :swaps(pairs.filter(pair => is_wanted(pair.left) or is_wanted(pair.right)))
+    :miscounts(miscount, words) => :miscounts(miscount, words.filter(word => is_wanted(word)))
+  }
+}
+
 pub proof fn undoing_restores(failing: Failing, original: Phrase) {
   claim failing.undo(failing.apply(original)) == original
 }

@@ -24,7 +24,13 @@ pub fn Translator.initial(self) -> Str { @full_name[..1] }
 
 pub fn Translator.first_name(self) -> Str { @full_name.cut(' ').0 }
 
-// The lists share words on purpose. Two translators' order only shows if they can touch one phrase.
+// Whether the habit speaks of "anything", so that a card mustn't leave out a word that it covers.
+pub fn Translator.is_sweeping(self) -> Bool {
+  self is :bertil | :cosima | :hollis | :kasimir | :lotte | :milo
+}
+
+// The lists share words on purpose. Two translators' order only shows if they can touch one phrase,
+// and the harder grades need nonsense words that are on three lists or more.
 fn read_failing(translator: Translator) -> Failing {
   match translator {
     :agnes => :swaps(pairs("""
@@ -37,16 +43,17 @@ fn read_failing(translator: Translator) -> Failing {
     :bertil => :swaps(pairs("""
       egg/goose plum/pigeon apple/owl onion/penguin potato/duck lemon/canary walnut/wren
       plate/pelican button/hen moon/swan pearl/peacock cannonball/gull drum/linnet sun/rooster
-      porthole/parrot
+      porthole/parrot cymbal/finch gong/hawk coin/eagle bubble/albatross
       """))
     :cosima => :miscounts(:doubles, listed("""
       goose pigeon owl penguin duck canary wren pelican hen swan peacock gull linnet rooster parrot
-      angel bat beetle butterfly dragon moth
+      albatross eagle finch hawk angel bat beetle butterfly dragon moth
       """))
     :dorian => :swaps(pairs("""
       preheat/apologize_to beat/forgive chop/flatter slice/curtsy_to peel/excuse mash/console
       knead/embrace fry/congratulate bake/thank melt/serenade stir/greet squeeze/compliment
       add/welcome keep/invite lick/kiss sweep/escort mop/salute use/borrow iron/visit hurry/admire
+      knight/toast row/accompany hum/pamper pluck/tickle
       """))
     :edda => :swaps(pairs("""
       spoon/moon plum/drum pear/bear bowl/mole cup/pup pot/yacht hat/bat goose/moose hen/wren
@@ -54,6 +61,10 @@ fn read_failing(translator: Translator) -> Failing {
       needle/beetle piece/fleece milk/silk honey/money dough/snow fog/grog rain/champagne
       beat/greet chop/mop keep/sweep save/shave leave/weave blame/tame lick/kick
       cold/old last/vast yourself/an_elf me/a_flea a_stranger/a_ranger
+      slipper/kipper cow/plow pig/wig thimble/cymbal dragon/wagon inch/finch owl/towel duck/truck
+      lace/space sand/land hail/ale foam/chrome
+      row/throw thank/yank embrace/chase excuse/amuse flatter/scatter appoint/disappoint knit/split
+      knight/bite hum/strum pluck/chuck rusty/musty loud/proud
       """))
     :fergus => :swaps(pairs("""
       pan/boat pot/bucket oven/lighthouse spoon/oar onion/cannonball apple/pearl pigeon/gull
@@ -61,6 +72,9 @@ fn read_failing(translator: Translator) -> Failing {
       water/grog flour/sand cream/foam salt/seaweed
       stir/row sift/hoist greet/salute leave/maroon simmer/sink save/rescue share/plunder
       warm/damp golden/rusty good/seasick yourself/the_admiral a_stranger/a_mermaid me/a_pirate
+      slipper/flipper cow/whale goblet/flagon goose/albatross piano/accordion pig/porpoise
+      fog/spray velvet/canvas lace/rigging rain/bilge
+      embrace/lash iron/swab welcome/hire knit/splice thank/ransom
       """))
     :greta => :swaps(pairs("""
       end/beginning moon/sun pup/kitten hat/boot hour/instant door/wall
@@ -69,10 +83,15 @@ fn read_failing(translator: Translator) -> Failing {
       hurry/delay share/hide knit/unravel hoist/sink thank/scold greet/ignore feed/starve
       warm/cold soft/hard last/first good/wicked burnt/raw open/shut damp/dry tight/loose
       yourself/everyone_else me/nobody the_admiral/a_pirate
+      inch/mile dragon/mouse angel/imp pigeon/hawk
+      snow/soot velvet/sandpaper frost/steam hail/fluff champagne/dishwater grog/tea
+      iron/crumple embrace/avoid welcome/evict appoint/dismiss excuse/accuse unbutton/fasten
+      flatter/insult apologize_to/offend banish/summon loud/quiet
       """))
     :hollis => :swaps(pairs("""
       flour/snow sugar/hail milk/fog water/rain cream/mist honey/sunshine salt/frost yeast/thunder
-      cinnamon/drizzle sand/sleet grog/wind champagne/lightning
+      cinnamon/drizzle sand/sleet grog/wind champagne/lightning ale/smog tea/dew
+      bilge/haze dishwater/slush
       """))
     :ivo => :swaps(pairs("""
       pot/tuba pan/banjo bowl/drum oven/piano carrot/flute thimble/bell minute/waltz hour/opera
@@ -80,6 +99,8 @@ fn read_failing(translator: Translator) -> Failing {
       sugar/jazz thunder/applause butter/rosin
       beat/conduct simmer/hum slice/pluck fry/rehearse pour/serenade use/play remember/whistle
       warm/loud last/shrill open/tuneless me/the_choir your_sister/a_soprano
+      slipper/castanet goat/bagpipe moon/gong canary/piccolo hail/percussion rain/ragtime
+      knit/compose row/drum_on
       """))
     :juniper => :swaps(pairs("""
       cup/goblet hat/crown chair/throne kitchen/palace oven/dragon duck/swan hen/peacock
@@ -88,17 +109,20 @@ fn read_failing(translator: Translator) -> Failing {
       slice/knight add/appoint keep/inherit sprinkle/anoint leave/banish forgive/pardon
       good/royal burnt/antique old/historic yourself/the_queen the_tailor/the_bishop
       your_sister/the_duchess
+      cow/elephant inch/league goose/eagle thimble/chalice
+      lace/ermine snow/marble fog/incense
+      row/command thank/reward embrace/adopt excuse/absolve flatter/worship
       """))
     :kasimir => :swaps(pairs("""
-      cup/pig pan/cow pot/donkey spoon/goat bucket/sheep door/bull oar/duck bell/hen
+      cup/pig pan/cow pot/donkey spoon/goat bucket/sheep door/bull oar/duck bell/hen flagon/horse
       """))
     :lotte => :miscounts(:adds_one, listed("""
       cup pot pan bowl thimble hat slipper boot sock mitten bucket barrel boat yacht drum tuba bell
-      goblet flute trombone
+      goblet flute trombone flagon chalice
       """))
     :milo => :miscounts(:quadruples, listed("""
       bear mole pup moose goat hare kitten lion wolf unicorn dragon pig cow donkey sheep bull chair
-      throne
+      throne horse mouse elephant
       """))
   }
 }

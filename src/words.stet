@@ -82,22 +82,39 @@ pub table Word  | kind: Kind {
   your_sister   | :person
   yourself      | :person
   // What translators make of them
+  absolve       | :action
+  accompany     | :action
+  accuse        | :action
   admire        | :action
+  adopt         | :action
+  amuse         | :action
   anoint        | :action
   apologize_to  | :action
   appoint       | :action
+  avoid         | :action
   banish        | :action
+  bite          | :action
   borrow        | :action
+  chase         | :action
+  chuck         | :action
+  command       | :action
   compliment    | :action
+  compose       | :action
   conduct       | :action
   congratulate  | :action
   console       | :action
+  crumple       | :action
   curtsy_to     | :action
   darn          | :action
   delay         | :action
+  disappoint    | :action
+  dismiss       | :action
+  drum_on       | :action
   embrace       | :action
   escort        | :action
+  evict         | :action
   excuse        | :action
+  fasten        | :action
   fetch         | :action
   flatter       | :action
   forget        | :action
@@ -105,46 +122,67 @@ pub table Word  | kind: Kind {
   greet         | :action
   hem           | :action
   hide          | :action
+  hire          | :action
   hoist         | :action
   hum           | :action
   ignore        | :action
   inherit       | :action
+  insult        | :action
   invite        | :action
   iron          | :action
   kick          | :action
   kiss          | :action
   knight        | :action
   knit          | :action
+  lash          | :action
   lose          | :action
   maroon        | :action
   mend          | :action
   mop           | :action
+  offend        | :action
+  pamper        | :action
   pardon        | :action
   play          | :action
   pluck         | :action
   plunder       | :action
+  ransom        | :action
   rehearse      | :action
   remove        | :action
   rescue        | :action
+  reward        | :action
   row           | :action
   salute        | :action
+  scatter       | :action
   scold         | :action
   serenade      | :action
   shave         | :action
   sink          | :action
   spend         | :action
+  splice        | :action
+  split         | :action
   starve        | :action
+  strum         | :action
+  summon        | :action
+  swab          | :action
   sweep         | :action
   tame          | :action
   thank         | :action
+  throw         | :action
+  tickle        | :action
+  toast         | :action
   unbutton      | :action
   unravel       | :action
   visit         | :action
   weave         | :action
   welcome       | :action
   whistle       | :action
+  worship       | :action
+  yank          | :action
+  accordion     | :thing
+  albatross     | :thing
   anchor        | :thing
   angel         | :thing
+  bagpipe       | :thing
   banjo         | :thing
   barrel        | :thing
   bat           | :thing
@@ -154,14 +192,18 @@ pub table Word  | kind: Kind {
   bell          | :thing
   boat          | :thing
   boot          | :thing
+  bubble        | :thing
   bucket        | :thing
   bull          | :thing
   butterfly     | :thing
   button        | :thing
   canary        | :thing
   cannonball    | :thing
+  castanet      | :thing
   cello         | :thing
   century       | :thing
+  chalice       | :thing
+  coin          | :thing
   cow           | :thing
   crown         | :thing
   cymbal        | :thing
@@ -169,30 +211,43 @@ pub table Word  | kind: Kind {
   dragon        | :thing
   drum          | :thing
   duck          | :thing
+  eagle         | :thing
+  elephant      | :thing
   encore        | :thing
+  finch         | :thing
+  flagon        | :thing
   fleece        | :thing
+  flipper       | :thing
   flute         | :thing
   friend        | :thing
   goat          | :thing
   goblet        | :thing
+  gong          | :thing
   goose         | :thing
   gull          | :thing
   hammock       | :thing
   harbor        | :thing
   hare          | :thing
   hat           | :thing
+  hawk          | :thing
   hen           | :thing
+  horse         | :thing
+  imp           | :thing
   inch          | :thing
   instant       | :thing
+  kipper        | :thing
   kitten        | :thing
+  league        | :thing
   lighthouse    | :thing
   linnet        | :thing
   lion          | :thing
+  mile          | :thing
   mitten        | :thing
   mole          | :thing
   moon          | :thing
   moose         | :thing
   moth          | :thing
+  mouse         | :thing
   needle        | :thing
   oar           | :thing
   opera         | :thing
@@ -205,9 +260,12 @@ pub table Word  | kind: Kind {
   pelican       | :thing
   penguin       | :thing
   piano         | :thing
+  piccolo       | :thing
   pig           | :thing
   pigeon        | :thing
   plank         | :thing
+  plow          | :thing
+  porpoise      | :thing
   porthole      | :thing
   pup           | :thing
   rooster       | :thing
@@ -219,40 +277,68 @@ pub table Word  | kind: Kind {
   swan          | :thing
   thimble       | :thing
   throne        | :thing
+  towel         | :thing
   trombone      | :thing
+  truck         | :thing
   tuba          | :thing
   unicorn       | :thing
+  wagon         | :thing
   wall          | :thing
   waltz         | :thing
   wardrobe      | :thing
+  whale         | :thing
+  wig           | :thing
   wolf          | :thing
   wren          | :thing
   yacht         | :thing
+  ale           | :stuff
   applause      | :stuff
+  bilge         | :stuff
+  canvas        | :stuff
   caviar        | :stuff
   champagne     | :stuff
+  chrome        | :stuff
+  dew           | :stuff
+  dishwater     | :stuff
   drizzle       | :stuff
+  ermine        | :stuff
   fire          | :stuff
+  fluff         | :stuff
   foam          | :stuff
   fog           | :stuff
   frost         | :stuff
   gold          | :stuff
   grog          | :stuff
   hail          | :stuff
+  haze          | :stuff
+  incense       | :stuff
   jazz          | :stuff
   lace          | :stuff
+  land          | :stuff
   lightning     | :stuff
+  marble        | :stuff
   mist          | :stuff
   money         | :stuff
+  percussion    | :stuff
+  ragtime       | :stuff
   rain          | :stuff
+  rigging       | :stuff
   rosin         | :stuff
   sand          | :stuff
+  sandpaper     | :stuff
   seaweed       | :stuff
   silence       | :stuff
   silk          | :stuff
   sleet         | :stuff
+  slush         | :stuff
+  smog          | :stuff
   snow          | :stuff
+  soot          | :stuff
+  space         | :stuff
+  spray         | :stuff
+  steam         | :stuff
   sunshine      | :stuff
+  tea           | :stuff
   thunder       | :stuff
   velvet        | :stuff
   wind          | :stuff
@@ -265,7 +351,10 @@ pub table Word  | kind: Kind {
   historic      | :quality
   loose         | :quality
   loud          | :quality
+  musty         | :quality
   old           | :quality
+  proud         | :quality
+  quiet         | :quality
   raw           | :quality
   royal         | :quality
   rusty         | :quality
@@ -300,9 +389,10 @@ pub fn Word.text(self) -> Text { @name.replace("_", " ") }
 pub fn Word.plural(self) -> Text {
   match self {
     :goose => "geese"
+    :mouse => "mice"
     :wolf => "wolves"
     :moose | :sheep => @text()
-    :inch | :patch | :potato | :waltz => "{@name}es"
+    :albatross | :finch | :inch | :patch | :potato | :waltz => "{@name}es"
     :butterfly | :canary | :century => "{@name.trim_suffix("y")}ies"
     else => "{@text()}s"
   }

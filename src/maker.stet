@@ -1,0 +1,127 @@
+// Proposes puzzles of the grade that was asked for.
+import arrays
+import random
+import ./cookbook { Recipe }
+import ./lines { Line }
+import ./pencil { Solution }
+import ./puzzle { Card, Cards, Entry, Order, Puzzle, Seat, garble_line }
+import ./translators { Translator }
+import ./words { Word }
+
+pub table Grade | rounds: Int {
+  easy          | 1
+  medium        | 2
+  hard          | 3
+}
+
+// What the two sheets have room for.
+pub const max_card_entries = 12
+pub const max_steps = 8
+
+// A puzzle, and everything that goes on its answer sheet.
+pub data Draft { recipe: Recipe, puzzle: Puzzle, solution: Solution }
+
+// Every way to choose `size` of the numbers below `count`, each in rising order.
+fn choices(count: Size, size: Size) -> List<List<Int>> {
+  if size == 0 { return [[]] }
+  var found = List<List<Int>>()
+  for last in 0..count {
+    for rest in choices(last, size - 1) { found.push(rest + [last]) }
+  }
+
+  found
+}
+
+// Tries one random set of cards in every order, with every choice of lines to remember.
+pub fn attempt(recipe: Recipe, grade: Grade, edit rng: random.Rng) -> Draft? {
+  original = recipe.lines()
+  cards = deal(original, edit rng)
+  if not cards.all(card => 1 <= card.failing.size() <= max_card_entries) { return none }
+
+  // The family may remember any step of the method that a pencil can cope with, but not the note.
+  var memorable = List<Int>(), meetings = List<List<Seat>>()
+  for at, step in original[..original.size - 1] {
+    suspects = step.phrases.map(phrase => pencil.suspects_of(cards, phrase))
+    if suspects.any(seats => seats.size > pencil.max_suspects) { continue }
+    memorable.push(at)
+    meetings.extend(suspects)
+  }
+
+  var orders = puzzle.all_orders.filter(order => neighbors_meet(order, meetings))
+  if orders.is_empty() { return none }
+  var memories = (choices(memorable.size, 3) + choices(memorable.size, 4)).map(
+    chosen => chosen.map(at => memorable[at])
+  )
+  rng.shuffle(edit orders)
+  rng.shuffle(edit memories)
+  for order in orders {
+    printed = original.map(line => garble_line(cards, order, line))
+    if not is_well_garbled(original, printed) { continue }
+    all_clues = pencil.clues_in(remembering(memorable, cards, original, printed))
+    if pencil.solve(all_clues) is none { continue }
+
+    for memory in memories {
+      solution =
+        pencil.solve(all_clues.filter(clue => memory.has(clue.line_number - 1))) else continue
+      if solution.rounds == grade.rounds and solution.steps.size <= max_steps {
+        return Draft { recipe, puzzle: remembering(memory, cards, original, printed), solution }
+      }
+    }
+  }
+
+  none
+}
+
+// Picks six translators, and lists on their cards only the words that could come up in this recipe.
+// The cards are alphabetical, and are made before the order is chosen.
+fn deal(original: [Line], edit rng: random.Rng) -> Cards {
+  cast = rng.sample(Translator.all, 6).sorted_by(translator => Int(translator))
+  var cards: Cards = arrays.map([0, 1, 2, 3, 4, 5], seat => Card {
+    translator: cast[seat],
+    failing: cast[seat].failing(),
+  })
+
+  // Leaving out a few pairs varies the cards, and keeps the suspects for a word few.
+  for edit card in cards {
+    if card.translator.is_sweeping() { continue }
+    if card.failing is :swaps(pairs) { card.failing = :swaps(pairs.filter(_ => rng.below(4) > 0)) }
+  }
+
+  var met = Set<(Int, Word)>()
+  for line in original {
+    for phrase in line.phrases {
+      pencil.each_change(cards, phrase, (seat, reached) => { _ = met.add((seat, reached.word)) })
+    }
+  }
+
+  for seat in 0..6 {
+    cards[seat].failing = cards[seat].failing.limited_to(word => met.has((seat, word)))
+  }
+
+  cards
+}
+
+// If two neighbors never touch the same phrase, nothing can show which of them came first.
+fn neighbors_meet(order: Order, meetings: [List<Seat>]) -> Bool {
+  every at in 1..6 {
+    meetings.any(seats => seats.has(order[at - 1]) and seats.has(order[at]))
+  }
+}
+
+// Every line has some nonsense in it, and the note gives none of its words away.
+fn is_well_garbled(original: [Line], printed: [Line]) -> Bool {
+  note = original.size - 1
+  (every at in 0..note { printed[at] != original[at] })
+    and every at in 0..original[note].phrases.size {
+      printed[note].phrases[at] != original[note].phrases[at]
+    }
+}
+
+fn remembering(memory: [Int], cards: Cards, original: [Line], printed: [Line]) -> Puzzle {
+  entries = List.filled_by(original.size, at => Entry {
+    printed: printed[at],
+    remembered: if memory.has(at) { original[at] } else { none },
+  })
+
+  Puzzle { cards, entries }
+}

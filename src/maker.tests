@@ -1,0 +1,39 @@
+import ./cookbook
+
+fn draft_of(recipe: Recipe, grade: Grade) -> Draft {
+  var rng = random.new(1)
+  loop {
+    if attempt(recipe, grade, edit rng) is some(draft) { return draft }
+  }
+}
+
+test "choices lists each combination once" {
+  expect choices(4, 3) == [[0, 1, 2], [0, 1, 3], [0, 2, 3], [1, 2, 3]]
+  expect choices(2, 3).is_empty()
+}
+
+test "every recipe can be set at every grade" {
+  set_time_limit(120s)
+  (recipe, grade) = (cookbook.recipes[each(0..cookbook.recipes.size)], each(Grade.all))
+  draft = draft_of(recipe, grade)
+  expect draft.puzzle.has_only_order(draft.solution.order)
+  expect draft.solution.rounds == grade.rounds
+  expect draft.puzzle.entries.count(entry => entry.remembered is not none) is 3 | 4
+  expect draft.puzzle.entries[8].remembered is none
+}
+
+test "a card that speaks of anything covers every word that its translator really meets" {
+  recipe = cookbook.recipes[each(0..cookbook.recipes.size)]
+  draft = draft_of(recipe, :easy)
+  for start in recipe.lines().flat_map(line => line.phrases) {
+    var phrase = start
+    for seat in draft.solution.order {
+      card = draft.puzzle.cards[seat]
+      if card.translator.is_sweeping() {
+        expect card.failing.apply(phrase) == card.translator.failing().apply(phrase)
+      }
+
+      phrase = card.failing.apply(phrase)
+    }
+  }
+}
