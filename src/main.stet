@@ -1,7 +1,47 @@
-import ./cookbook
+import cli
+import io
+import ./edition { Edition, Number }
+import ./maker { Grade }
+import ./plain_text
 
-fn main() {
-  recipe = cookbook.recipes[Random.below(cookbook.recipes.size)]
-  Console.print(recipe.dish.title)
-  for line in recipe.lines() { Console.print(line.text()) }
+// Makes puzzles in which you trace a garbled recipe back through six translators.
+type Command =
+  | puzzle(Wanted)  // print a puzzle as text
+  | answer(Known)   // print a puzzle's answer as text
+
+data Wanted {
+  number: Number?,       // which puzzle, from 1 up; a random one if it's left out
+  grade: Grade = :easy,  // how long a chain of reasoning it needs
+}
+
+// Both are required, or it would be too easy to get the answer to another puzzle.
+data Known {
+  number: Number,  // the number on the puzzle
+  grade: Grade,    // the grade on the puzzle
+}
+
+Command is cli.Cli
+Wanted is cli.Cli { number as "-n --number", grade as "-g --grade" }
+Known is cli.Cli { number as "-n --number", grade as "-g --grade" }
+
+// A random number is kept short, since people type it to get the answer.
+fn Wanted.make(self) -> Edition {
+  edition.make(@number else (1 + Random.below(99_999)), @grade)
+}
+
+fn run(command: Command) {
+  match command {
+    :puzzle(wanted) => {
+      made = wanted.make()
+      io.write_stdout(plain_text.puzzle_text(made.puzzle, made.number, made.grade))
+    }
+    :answer(known) =>
+      io.write_stdout(plain_text.answer_text(edition.make(known.number, known.grade)))
+  }
+}
+
+fn main() -> u8 {
+  command = cli.read<Command>("geese") catch e { return cli.report(e) }
+  run(command) catch e { return io.report(1, "geese: {e}") }
+  0
 }

@@ -1,0 +1,34 @@
+// These tests run the real main on a simulated machine.
+import server/scenarios { run_command }
+
+fn with_tool(scene: fn()) { scenarios.run(main, autostart: false, scene) }
+
+test "a random puzzle prints the number that makes it again" with scenarios {
+  with_tool(() => {
+    first = run_command("puzzle")
+    number = first.stdout.cut_text("No. ").1 else panic("no number")
+    expect first.exit_code == 0
+    expect run_command("puzzle --number {number.cut(',').0} --grade easy") == first
+  })
+}
+
+test "the answer has the dish and the note, and the puzzle has neither" with scenarios {
+  made = edition.make(3, :medium)
+  with_tool(() => {
+    question = run_command("puzzle -n 3 -g medium").stdout.replace("[", "").replace("]", "")
+    answer = run_command("answer -n 3 -g medium").stdout
+    for secret in [made.recipe.dish.title, made.recipe.lines()[8].text()] {
+      expect answer.lower_ascii().contains(secret.lower_ascii())
+      expect not question.lower_ascii().contains(secret.lower_ascii())
+    }
+  })
+}
+
+test "a wrong command line is refused" with scenarios {
+  arguments =
+    each("", "puzzle -n 0", "puzzle -n x", "puzzle -g fiendish", "answer -n 3", "answer -g easy")
+  with_tool(() => {
+    refusal = run_command(arguments)
+    expect refusal.exit_code == 2 and refusal.stdout == ""
+  })
+}
