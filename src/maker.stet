@@ -4,7 +4,7 @@ import random
 import ./cookbook { Recipe }
 import ./lines { Line }
 import ./pencil { Solution }
-import ./puzzle { Card, Cards, Entry, Order, Puzzle, Seat, garble_line }
+import ./puzzle { Card, Cards, Entry, Order, Puzzle, garble_line }
 import ./translators { Translator }
 import ./words { Word }
 
@@ -39,15 +39,21 @@ pub fn attempt(recipe: Recipe, grade: Grade, edit rng: random.Rng) -> Draft? {
   if not cards.all(card => 1 <= card.failing.size() <= max_card_entries) { return none }
 
   // The family may remember any step of the method that a pencil can cope with, but not the note.
-  var memorable = List<Int>(), meetings = List<List<Seat>>()
+  var memorable = List<Int>(), meet = [[false; 6]; 6]
   for at, step in original[..original.size - 1] {
     suspects = step.phrases.map(phrase => pencil.suspects_of(cards, phrase))
     if suspects.any(seats => seats.size > pencil.max_suspects) { continue }
     memorable.push(at)
-    meetings.extend(suspects)
+    for seats in suspects {
+      for one in seats {
+        for other in seats { meet[one][other] = true }
+      }
+    }
   }
 
-  var orders = puzzle.all_orders.filter(order => neighbors_meet(order, meetings))
+  // If two neighbors never touch the same phrase, nothing can show which of them came first.
+  var orders =
+    puzzle.all_orders.filter(order => every at in 1..6 { meet[order[at - 1]][order[at]] })
   if orders.is_empty() { return none }
   var memories = (choices(memorable.size, 3) + choices(memorable.size, 4)).map(
     chosen => chosen.map(at => memorable[at])
@@ -55,8 +61,10 @@ pub fn attempt(recipe: Recipe, grade: Grade, edit rng: random.Rng) -> Draft? {
   rng.shuffle(edit orders)
   rng.shuffle(edit memories)
   for order in orders {
+    if not hides_note(cards, order, original[original.size - 1]) { continue }
     printed = original.map(line => garble_line(cards, order, line))
-    if not is_well_garbled(original, printed) { continue }
+    if any at in 0..original.size { printed[at] == original[at] } { continue }
+    if not everyone_errs(cards, order, original) { continue }
     all_clues = pencil.clues_in(remembering(memorable, cards, original, printed))
     if pencil.solve(all_clues) is none { continue }
 
@@ -73,9 +81,11 @@ pub fn attempt(recipe: Recipe, grade: Grade, edit rng: random.Rng) -> Draft? {
 }
 
 // Picks six translators, and lists on their cards only the words that could come up in this recipe.
-// The cards are alphabetical, and are made before the order is chosen.
+// The cards are shuffled. In alphabetical order their places would hint at the answer, since some
+// failings suit the start of the journey better than others.
 fn deal(original: [Line], edit rng: random.Rng) -> Cards {
-  cast = rng.sample(Translator.all, 6).sorted_by(translator => Int(translator))
+  var cast = copy Translator.all
+  rng.shuffle(edit cast)
   var cards: Cards = arrays.map([0, 1, 2, 3, 4, 5], seat => Card {
     translator: cast[seat],
     failing: cast[seat].failing(),
@@ -101,20 +111,29 @@ fn deal(original: [Line], edit rng: random.Rng) -> Cards {
   cards
 }
 
-// If two neighbors never touch the same phrase, nothing can show which of them came first.
-fn neighbors_meet(order: Order, meetings: [List<Seat>]) -> Bool {
-  every at in 1..6 {
-    meetings.any(seats => seats.has(order[at - 1]) and seats.has(order[at]))
+// The note gives none of its words away, and at least one of them is more than one card from home,
+// so that it can't just be looked up.
+fn hides_note(cards: Cards, order: Order, note: Line) -> Bool {
+  var needs_the_order = false
+  for phrase in note.phrases {
+    printed = puzzle.garble(cards, order, phrase)
+    if printed == phrase { return false }
+    if not cards.any(card => card.failing.apply(phrase) == printed) { needs_the_order = true }
   }
+
+  needs_the_order
 }
 
-// Every line has some nonsense in it, and the note gives none of its words away.
-fn is_well_garbled(original: [Line], printed: [Line]) -> Bool {
-  note = original.size - 1
-  (every at in 0..note { printed[at] != original[at] })
-    and every at in 0..original[note].phrases.size {
-      printed[note].phrases[at] != original[note].phrases[at]
-    }
+// It's no fun to meet someone who doubles geese, and never see them do it.
+fn everyone_errs(cards: Cards, order: Order, original: [Line]) -> Bool {
+  var phrases = original.flat_map(line => line.phrases)
+  for seat in order {
+    translated = phrases.map(phrase => cards[seat].failing.apply(phrase))
+    if translated == phrases { return false }
+    phrases = translated
+  }
+
+  true
 }
 
 fn remembering(memory: [Int], cards: Cards, original: [Line], printed: [Line]) -> Puzzle {

@@ -170,6 +170,14 @@ test "a stranger finds one order from the page, in the grade's rounds, and it's 
     expect Set.of(orders.flat_map(order => page.follow(order, original).1)).size <= 3
   }
 
+  // No word of the note is given away, and one at least has been through two people's hands.
+  trails = read_items(marked(made.recipe.lines()[8])).map(item => page.follow(fitting[0], item).1)
+  expect trails.all(hands => hands.size >= 1) and trails.any(hands => hands.size >= 2)
+
+  // Everyone gets something wrong.
+  items = made.recipe.lines().flat_map(line => read_items(marked(line)))
+  expect Set.of(items.flat_map(item => page.follow(fitting[0], item).1)).size == 6
+
   // The answer's recipe is the one that this order turns into the newspaper's.
   for at, original in made.recipe.lines() {
     expect section(answer, "GRANDMOTHER")[at] == "{at + 1}. {original.text()}"

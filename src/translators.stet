@@ -39,6 +39,7 @@ fn read_failing(translator: Translator) -> Failing {
       flour/lace butter/velvet dough/wool honey/silk
       chop/hem bake/iron stir/knit knead/darn peel/unbutton keep/mend sprinkle/weave
       soft/woolly golden/striped burnt/threadbare warm/tight yourself/the_tailor
+      open/unstitched shut/buttoned raw/frayed vast/baggy a_ranger/a_weaver the_choir/the_hatter
       """))
     :bertil => :swaps(pairs("""
       egg/goose plum/pigeon apple/owl onion/penguin potato/duck lemon/canary walnut/wren
@@ -54,6 +55,7 @@ fn read_failing(translator: Translator) -> Failing {
       knead/embrace fry/congratulate bake/thank melt/serenade stir/greet squeeze/compliment
       add/welcome keep/invite lick/kiss sweep/escort mop/salute use/borrow iron/visit hurry/admire
       knight/toast row/accompany hum/pamper pluck/tickle
+      hide/introduce rescue/befriend fetch/usher forget/indulge spend/tip play/entertain
       """))
     :edda => :swaps(pairs("""
       spoon/moon plum/drum pear/bear bowl/mole cup/pup pot/yacht hat/bat goose/moose hen/wren
@@ -65,6 +67,9 @@ fn read_failing(translator: Translator) -> Failing {
       lace/space sand/land hail/ale foam/chrome
       row/throw thank/yank embrace/chase excuse/amuse flatter/scatter appoint/disappoint knit/split
       knight/bite hum/strum pluck/chuck rusty/musty loud/proud
+      patch/hatch plank/tank anchor/banker harbor/barber barrel/carol wall/shawl mend/lend
+      maroon/harpoon starve/carve delay/obey first/worst antique/unique royal/loyal shrill/ill
+      the_queen/a_sardine the_tailor/a_sailor the_choir/a_friar your_sister/a_blister
       """))
     :fergus => :swaps(pairs("""
       pan/boat pot/bucket oven/lighthouse spoon/oar onion/cannonball apple/pearl pigeon/gull
@@ -75,6 +80,8 @@ fn read_failing(translator: Translator) -> Failing {
       slipper/flipper cow/whale goblet/flagon goose/albatross piano/accordion pig/porpoise
       fog/spray velvet/canvas lace/rigging rain/bilge
       embrace/lash iron/swab welcome/hire knit/splice thank/ransom
+      sleeve/sail fleece/net threadbare/leaky raw/briny first/foremost your_sister/the_bosun
+      the_choir/the_crew an_elf/a_stowaway an_old_friend/a_shipmate
       """))
     :greta => :swaps(pairs("""
       end/beginning moon/sun pup/kitten hat/boot hour/instant door/wall
@@ -87,6 +94,10 @@ fn read_failing(translator: Translator) -> Failing {
       snow/soot velvet/sandpaper frost/steam hail/fluff champagne/dishwater grog/tea
       iron/crumple embrace/avoid welcome/evict appoint/dismiss excuse/accuse unbutton/fasten
       flatter/insult apologize_to/offend banish/summon loud/quiet
+      friend/enemy encore/overture palace/hovel hare/tortoise lighthouse/cellar mend/rip
+      rescue/abandon borrow/return admire/despise vast/tiny shrill/mellow threadbare/plush
+      antique/modern royal/common a_stranger/an_old_friend a_flea/a_giant an_elf/a_troll
+      the_queen/a_peasant the_duchess/the_maid a_soprano/a_baritone
       """))
     :hollis => :swaps(pairs("""
       flour/snow sugar/hail milk/fog water/rain cream/mist honey/sunshine salt/frost yeast/thunder
@@ -101,6 +112,8 @@ fn read_failing(translator: Translator) -> Failing {
       warm/loud last/shrill open/tuneless me/the_choir your_sister/a_soprano
       slipper/castanet goat/bagpipe moon/gong canary/piccolo hail/percussion rain/ragtime
       knit/compose row/drum_on
+      piece/sonata wicked/jazzy seasick/flat the_admiral/the_maestro a_mermaid/a_diva
+      nobody/the_audience
       """))
     :juniper => :swaps(pairs("""
       cup/goblet hat/crown chair/throne kitchen/palace oven/dragon duck/swan hen/peacock
@@ -112,6 +125,8 @@ fn read_failing(translator: Translator) -> Failing {
       cow/elephant inch/league goose/eagle thimble/chalice
       lace/ermine snow/marble fog/incense
       row/command thank/reward embrace/adopt excuse/absolve flatter/worship
+      patch/tapestry sonata/symphony first/supreme a_stranger/an_ambassador a_ranger/the_duke
+      a_pirate/the_viceroy the_bosun/the_commodore nobody/the_emperor
       """))
     :kasimir => :swaps(pairs("""
       cup/pig pan/cow pot/donkey spoon/goat bucket/sheep door/bull oar/duck bell/hen flagon/horse
@@ -122,7 +137,7 @@ fn read_failing(translator: Translator) -> Failing {
       """))
     :milo => :miscounts(:quadruples, listed("""
       bear mole pup moose goat hare kitten lion wolf unicorn dragon pig cow donkey sheep bull chair
-      throne horse mouse elephant
+      throne horse tortoise mouse elephant
       """))
   }
 }

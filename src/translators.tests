@@ -14,7 +14,7 @@ test "the spec's nonsense comes from the spec's failings" {
   expect Translator.agnes.failing().apply(phrase("2 egg")).text() == "two buttons"
 }
 
-test "initials are all different, and in alphabetical order" {
+test "initials are all different" {
   expect Translator.all.map(translator => translator.initial()).join("") == "ABCDEFGHIJKLM"
 }
 

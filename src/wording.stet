@@ -69,7 +69,7 @@ pub fn explain(cards: Cards, step: Step) -> Text {
     "became “{clue.printed.text()}”"
   }
 
-  suspects = series(initials(cards, clue.suspects), "and")
+  suspects = series(initials(cards, clue.suspects).sorted(), "and")
   ways = series(clue.ways.map(way => initials(cards, way).join("")), "or")
   premise = if step.relies_on.is_empty() {
     ""

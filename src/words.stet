@@ -82,6 +82,7 @@ pub table Word  | kind: Kind {
   your_sister   | :person
   yourself      | :person
   // What translators make of them
+  abandon       | :action
   absolve       | :action
   accompany     | :action
   accuse        | :action
@@ -93,8 +94,10 @@ pub table Word  | kind: Kind {
   appoint       | :action
   avoid         | :action
   banish        | :action
+  befriend      | :action
   bite          | :action
   borrow        | :action
+  carve         | :action
   chase         | :action
   chuck         | :action
   command       | :action
@@ -107,10 +110,12 @@ pub table Word  | kind: Kind {
   curtsy_to     | :action
   darn          | :action
   delay         | :action
+  despise       | :action
   disappoint    | :action
   dismiss       | :action
   drum_on       | :action
   embrace       | :action
+  entertain     | :action
   escort        | :action
   evict         | :action
   excuse        | :action
@@ -120,14 +125,17 @@ pub table Word  | kind: Kind {
   forget        | :action
   freeze        | :action
   greet         | :action
+  harpoon       | :action
   hem           | :action
   hide          | :action
   hire          | :action
   hoist         | :action
   hum           | :action
   ignore        | :action
+  indulge       | :action
   inherit       | :action
   insult        | :action
+  introduce     | :action
   invite        | :action
   iron          | :action
   kick          | :action
@@ -135,10 +143,12 @@ pub table Word  | kind: Kind {
   knight        | :action
   knit          | :action
   lash          | :action
+  lend          | :action
   lose          | :action
   maroon        | :action
   mend          | :action
   mop           | :action
+  obey          | :action
   offend        | :action
   pamper        | :action
   pardon        | :action
@@ -149,7 +159,9 @@ pub table Word  | kind: Kind {
   rehearse      | :action
   remove        | :action
   rescue        | :action
+  return        | :action
   reward        | :action
+  rip           | :action
   row           | :action
   salute        | :action
   scatter       | :action
@@ -169,9 +181,11 @@ pub table Word  | kind: Kind {
   thank         | :action
   throw         | :action
   tickle        | :action
+  tip           | :action
   toast         | :action
   unbutton      | :action
   unravel       | :action
+  usher         | :action
   visit         | :action
   weave         | :action
   welcome       | :action
@@ -184,6 +198,8 @@ pub table Word  | kind: Kind {
   angel         | :thing
   bagpipe       | :thing
   banjo         | :thing
+  banker        | :thing
+  barber        | :thing
   barrel        | :thing
   bat           | :thing
   bear          | :thing
@@ -199,7 +215,9 @@ pub table Word  | kind: Kind {
   button        | :thing
   canary        | :thing
   cannonball    | :thing
+  carol         | :thing
   castanet      | :thing
+  cellar        | :thing
   cello         | :thing
   century       | :thing
   chalice       | :thing
@@ -214,6 +232,7 @@ pub table Word  | kind: Kind {
   eagle         | :thing
   elephant      | :thing
   encore        | :thing
+  enemy         | :thing
   finch         | :thing
   flagon        | :thing
   fleece        | :thing
@@ -229,9 +248,11 @@ pub table Word  | kind: Kind {
   harbor        | :thing
   hare          | :thing
   hat           | :thing
+  hatch         | :thing
   hawk          | :thing
   hen           | :thing
   horse         | :thing
+  hovel         | :thing
   imp           | :thing
   inch          | :thing
   instant       | :thing
@@ -249,8 +270,10 @@ pub table Word  | kind: Kind {
   moth          | :thing
   mouse         | :thing
   needle        | :thing
+  net           | :thing
   oar           | :thing
   opera         | :thing
+  overture      | :thing
   owl           | :thing
   palace        | :thing
   parrot        | :thing
@@ -269,14 +292,21 @@ pub table Word  | kind: Kind {
   porthole      | :thing
   pup           | :thing
   rooster       | :thing
+  sail          | :thing
+  shawl         | :thing
   sheep         | :thing
   sleeve        | :thing
   slipper       | :thing
   sock          | :thing
+  sonata        | :thing
   sun           | :thing
   swan          | :thing
+  symphony      | :thing
+  tank          | :thing
+  tapestry      | :thing
   thimble       | :thing
   throne        | :thing
+  tortoise      | :thing
   towel         | :thing
   trombone      | :thing
   truck         | :thing
@@ -344,15 +374,29 @@ pub table Word  | kind: Kind {
   wind          | :stuff
   wool          | :stuff
   antique       | :quality
+  baggy         | :quality
+  briny         | :quality
+  buttoned      | :quality
+  common        | :quality
   damp          | :quality
   dry           | :quality
   first         | :quality
+  flat          | :quality
+  foremost      | :quality
+  frayed        | :quality
   hard          | :quality
   historic      | :quality
+  ill           | :quality
+  jazzy         | :quality
+  leaky         | :quality
   loose         | :quality
   loud          | :quality
+  loyal         | :quality
+  mellow        | :quality
+  modern        | :quality
   musty         | :quality
   old           | :quality
+  plush         | :quality
   proud         | :quality
   quiet         | :quality
   raw           | :quality
@@ -362,26 +406,55 @@ pub table Word  | kind: Kind {
   shrill        | :quality
   shut          | :quality
   striped       | :quality
+  supreme       | :quality
   threadbare    | :quality
   tight         | :quality
+  tiny          | :quality
   tuneless      | :quality
+  unique        | :quality
+  unstitched    | :quality
   vast          | :quality
   wicked        | :quality
   woolly        | :quality
+  worst         | :quality
+  a_baritone    | :person
+  a_blister     | :person
+  a_diva        | :person
   a_flea        | :person
+  a_friar       | :person
+  a_giant       | :person
   a_mermaid     | :person
+  a_peasant     | :person
   a_pirate      | :person
   a_ranger      | :person
+  a_sailor      | :person
+  a_sardine     | :person
+  a_shipmate    | :person
   a_soprano     | :person
+  a_stowaway    | :person
+  a_troll       | :person
+  a_weaver      | :person
+  an_ambassador | :person
   an_elf        | :person
+  an_old_friend | :person
   everyone_else | :person
   nobody        | :person
   the_admiral   | :person
+  the_audience  | :person
   the_bishop    | :person
+  the_bosun     | :person
   the_choir     | :person
+  the_commodore | :person
+  the_crew      | :person
   the_duchess   | :person
+  the_duke      | :person
+  the_emperor   | :person
+  the_hatter    | :person
+  the_maestro   | :person
+  the_maid      | :person
   the_queen     | :person
   the_tailor    | :person
+  the_viceroy   | :person
 }
 
 pub fn Word.text(self) -> Text { @name.replace("_", " ") }
@@ -392,8 +465,9 @@ pub fn Word.plural(self) -> Text {
     :mouse => "mice"
     :wolf => "wolves"
     :moose | :sheep => @text()
-    :albatross | :finch | :inch | :patch | :potato | :waltz => "{@name}es"
-    :butterfly | :canary | :century => "{@name.trim_suffix("y")}ies"
+    :albatross | :finch | :hatch | :inch | :patch | :potato | :waltz => "{@name}es"
+    :butterfly | :canary | :century | :enemy | :symphony | :tapestry =>
+      "{@name.trim_suffix("y")}ies"
     else => "{@text()}s"
   }
 }
