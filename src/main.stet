@@ -3,11 +3,13 @@ import io
 import ./edition { Edition, Number }
 import ./maker { Grade }
 import ./plain_text
+import ./puzzle_sheet
 
 // Makes puzzles in which you trace a garbled recipe back through six translators.
 type Command =
-  | puzzle(Wanted)  // print a puzzle as text
-  | answer(Known)   // print a puzzle's answer as text
+  | save(folder: cli.File, Wanted)  // save the sheets to print, as SVG files in a folder
+  | puzzle(Wanted)                  // print a puzzle as text
+  | answer(Known)                   // print a puzzle's answer as text
 
 data Wanted {
   number: Number?,       // which puzzle, from 1 up; a random one if it's left out
@@ -29,8 +31,20 @@ fn Wanted.make(self) -> Edition {
   edition.make(@number else (1 + Random.below(99_999)), @grade)
 }
 
+fn save_sheets(folder: Path, made: Edition) {
+  io.make_folders(folder)
+  save_sheet(folder, made, "puzzle", puzzle_sheet.draw(made.puzzle, made.number, made.grade))
+}
+
+fn save_sheet(folder: Path, made: Edition, kind: Str, svg: Str) {
+  name = "geese-{made.number}-{made.grade.name}-{kind}.svg"
+  io.save("{folder}/{name}", svg)
+  io.write_stdout("Saved {name}\n")
+}
+
 fn run(command: Command) {
   match command {
+    :save(folder, wanted) => save_sheets(folder.path(), wanted.make())
     :puzzle(wanted) => {
       made = wanted.make()
       io.write_stdout(plain_text.puzzle_text(made.puzzle, made.number, made.grade))

@@ -1,5 +1,5 @@
 // These tests run the real main on a simulated machine.
-import server/scenarios { run_command }
+import server/scenarios { CommandResult, read_file, run_command, write_file }
 
 fn with_tool(scene: fn()) { scenarios.run(main, autostart: false, scene) }
 
@@ -30,5 +30,23 @@ test "a wrong command line is refused" with scenarios {
   with_tool(() => {
     refusal = run_command(arguments)
     expect refusal.exit_code == 2 and refusal.stdout == ""
+  })
+}
+
+test "save makes the folder and writes the sheets" with scenarios {
+  made = edition.make(5, :easy)
+  with_tool(() => {
+    expect run_command("save sheets/new -n 5")
+      == CommandResult { stdout: "Saved geese-5-easy-puzzle.svg\n" }
+    expect read_file("sheets/new/geese-5-easy-puzzle.svg")
+      == puzzle_sheet.draw(made.puzzle, 5, :easy)
+  })
+}
+
+test "a folder that can't be made is reported" with scenarios {
+  with_tool(() => {
+    write_file("taken", "a file")
+    refusal = run_command("save taken -n 5")
+    expect refusal.exit_code == 1 and refusal.stdout == "" and refusal.stderr.contains("taken")
   })
 }

@@ -1,0 +1,138 @@
+// Type and ornaments for the printed sheets. Lengths are in tenths of a millimeter.
+import markup
+import unicode/wrapping
+import ./lines { Line }
+
+// The width of A4 and the height of US Letter, so that a sheet fits on either.
+pub const width = 2100
+pub const height = 2790
+pub const left = 130
+pub const right = width - left
+
+pub type Align = start | middle | end
+
+pub data Style {
+  size: Int,
+  is_bold: Bool = false,
+  is_italic: Bool = false,
+  align: Align = :start,
+  color: Str = "#221c18",
+}
+
+// The widths of a to z in Times, in thousandths of the type size.
+const letter_widths = [
+  444, 500, 444, 500, 444, 333, 500, 500, 278, 278, 500, 278, 778, 500, 500, 500, 500, 333, 389,
+  278, 500, 500, 722, 500, 500, 444,
+]
+
+// An SVG file can't wrap its own text, so this estimates how wide it will be.
+pub fn measure(text: Str, style: Style) -> Int {
+  var total = 0
+  for letter in text.chars {
+    total += match letter {
+      'a'..='z' => letter_widths[Int(letter) - Int('a')]
+      'A'..='Z' => 720
+      ' ' | '\u{a0}' | '.' | ',' => 250
+      '↔' | '→' => 1050
+      '[' | ']' => 0
+      else => 520
+    }
+  }
+
+  total * style.size * (if style.is_bold { 110 } else { 102 }) / 100_000
+}
+
+pub fn wrap(text: Str, style: Style, room: Int) -> List<Text> {
+  wrapping.at_spaces(text, F64(room), words => F64(measure(words, style)))
+}
+
+fn styled(x: Int, y: Int, style: Style, content: Html) -> Html {
+  weight = if style.is_bold { "bold" } else { "normal" }
+  slant = if style.is_italic { "italic" } else { "normal" }
+  """
+    <text x="{x}" y="{y}" font-size="{style.size}" font-weight="{weight}" font-style="{slant}" text-anchor="{style.align.name}" fill="{style.color}">{content}</text>
+
+    """
+}
+
+pub fn text(x: Int, y: Int, style: Style, words: Str) -> Html { styled(x, y, style, "{words}") }
+
+// Sets a paragraph, and moves y down to the line after it.
+pub fn paragraph(x: Int, edit y: Int, room: Int, style: Style, words: Str) -> Html {
+  var rows = List<Html>()
+  for row in wrap(words, style, room) {
+    rows.push(text(x, y, style, row))
+    y += style.size * 6 / 5
+  }
+
+  "{rows}"
+}
+
+// Breaks a line of the recipe into rows, with its phrases in brackets. No phrase is split.
+pub fn recipe_rows(line: Line, size: Int, room: Int) -> List<Text> {
+  marked = line.spans()
+    .map(span => if span.is_phrase { "[{span.text.replace(" ", "\u{a0}")}]" } else { span.text })
+  wrap(marked.join(""), Style { size, is_bold: true }, room).map(row => row.replace("\u{a0}", " "))
+}
+
+// Sets a line of the recipe with its phrases in bold. Its rows are centered on the baseline y.
+pub fn recipe_line(x: Int, y: Int, room: Int, style: Style, line: Line) -> Html {
+  rows = recipe_rows(line, style.size, room)
+  var set = List<Html>()
+  for at, row in rows {
+    var pieces = List<Html>()
+    for stretch in row.split('[') {
+      if stretch.cut(']') is (phrase, some(after)) {
+        pieces.push("<tspan font-weight='bold'>{phrase}</tspan>{after}")
+      } else {
+        pieces.push("{stretch}")
+      }
+    }
+
+    set.push(styled(x, y + (2 * at + 1 - rows.size) * style.size * 11 / 20, style, "{pieces}"))
+  }
+
+  "{set}"
+}
+
+pub fn rule(from: Int, to: Int, y: Int, thickness: Int = 2, color: Str = "#221c18") -> Html {
+  "<line x1='{from}' x2='{to}' y1='{y}' y2='{y}' stroke='{color}' stroke-width='{thickness}'/>\n"
+}
+
+pub fn box(x: Int, y: Int, across: Int, down: Int) -> Html {
+  "<rect x='{x}' y='{y}' width='{across}' height='{down}' rx='14' fill='none' stroke='#221c18' stroke-width='2.5'/>\n"
+}
+
+// A goose that faces left, standing at the given point.
+fn goose(x: Int, y: Int, tilt: Int) -> Html {
+  """
+    <g transform="translate({x} {y})" stroke="#221c18" stroke-width="3.5" stroke-linejoin="round" stroke-linecap="round">
+    <path d="M-6 -24v22h-14M12 -24v22h-14" fill="none"/>
+    <g transform="rotate({tilt} 0 -30)">
+    <path d="M-52 -127l-21 9l22 5z" fill="#e8a33d"/>
+    <path d="M-52 -127c5 -14 28 -12 29 6c1 16 -10 30 -6 43c22 -10 52 0 72 -4l20 -11c0 42 -26 72 -66 72c-32 0 -48 -20 -46 -44c1 -20 13 -36 10 -47l-12 -1z" fill="#fff"/>
+    <path d="M-16 -56c10 20 42 18 56 -10" fill="none"/><circle cx="-41" cy="-123" r="1.5"/>
+    </g></g>
+
+    """
+}
+
+// A whole SVG file, with the masthead above the body.
+pub fn sheet(title: Str, label: Str, remark: Str, body: [Html]) -> Text {
+  masthead: List<Html> = [
+    text(left, 205, Style { size: 108, is_bold: true }, title),
+    goose(1150, 222, 0),
+    goose(1325, 222, -14),
+    text(right, 160, Style { size: 40, is_bold: true, align: :end }, label),
+    text(right, 205, Style { size: 29, is_italic: true, align: :end }, remark),
+    rule(left, right, 226, 6),
+    rule(left, right, 236),
+  ]
+  whole: Html = """
+    <svg xmlns="http://www.w3.org/2000/svg" width="210mm" height="279mm" viewBox="0 0 {width} {height}" font-family="'Times New Roman', 'Liberation Serif', Times, serif">
+    <rect width="{width}" height="{height}" fill="#fff"/>
+    {masthead}{body}</svg>
+
+    """
+  whole.xml()
+}
