@@ -29,7 +29,7 @@ table Ink | color: Str | degrees: F32 {
   yellow  | "#ffe23d"  | 0.0
   rose    | "#f5468c"  | 75.0
   blue    | "#1fb0e6"  | 15.0
-  umber   | "#33231c"  | 45.0
+  umber   | "#54392b"  | 45.0
 }
 
 // How much of the paper this ink has to cover, from 0 to 1.

@@ -1,5 +1,6 @@
 import cli
 import io
+import ./answer_sheet
 import ./edition { Edition, Number }
 import ./maker { Grade }
 import ./plain_text
@@ -34,6 +35,7 @@ fn Wanted.make(self) -> Edition {
 fn save_sheets(folder: Path, made: Edition) {
   io.make_folders(folder)
   save_sheet(folder, made, "puzzle", puzzle_sheet.draw(made.puzzle, made.number, made.grade))
+  save_sheet(folder, made, "answer", answer_sheet.draw(made))
 }
 
 fn save_sheet(folder: Path, made: Edition, kind: Str, svg: Str) {

@@ -37,9 +37,10 @@ test "save makes the folder and writes the sheets" with scenarios {
   made = edition.make(5, :easy)
   with_tool(() => {
     expect run_command("save sheets/new -n 5")
-      == CommandResult { stdout: "Saved geese-5-easy-puzzle.svg\n" }
+      == CommandResult { stdout: "Saved geese-5-easy-puzzle.svg\nSaved geese-5-easy-answer.svg\n" }
     expect read_file("sheets/new/geese-5-easy-puzzle.svg")
       == puzzle_sheet.draw(made.puzzle, 5, :easy)
+    expect read_file("sheets/new/geese-5-easy-answer.svg") == answer_sheet.draw(made)
   })
 }
 

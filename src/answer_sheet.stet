@@ -1,0 +1,89 @@
+// The page with Grandmother's dish, her note, her recipe and the reasoning that gets there.
+import markup
+import ./edition { Edition }
+import ./halftone
+import ./paper { Style, left, right }
+import ./still_life
+import ./wording
+
+const middle = paper.width / 2
+const columns_top = 1660
+const recipe_room = 760
+const reasoning_left = left + recipe_room + 60
+const heading = Style { size: 36, is_bold: true }
+
+pub fn draw(made: Edition) -> Text {
+  cards = made.puzzle.cards
+  original = made.recipe.lines()
+  names = made.solution.order.map(seat => cards[seat].translator.first_name())
+  note = Style { size: 70, is_italic: true, align: :middle, color: "#1f3a6e" }
+  body: List<Html> = [
+    halftone.print(
+      still_life.picture_of(made.recipe.dish, 230, 125),
+      left,
+      255,
+      right - left,
+      1000,
+    ),
+    paper.text(
+      middle,
+      1315,
+      Style { size: 54, is_bold: true, align: :middle },
+      "Grandmother’s {made.recipe.dish.title}",
+    ),
+    paper.text(middle, 1425, note, "“{original[original.size - 1].text()}”"),
+    paper.rule(left, right, 1490),
+    paper.text(
+      middle,
+      1548,
+      Style { size: 40, align: :middle },
+      "Grandmother → {names.join(" → ")} → the newspaper",
+    ),
+    paper.rule(left, right, 1582),
+    recipe(made),
+    reasoning(made).0,
+  ]
+  paper.sheet(wording.title, wording.label(made.number, made.grade), "The answer sheet", body)
+}
+
+fn recipe(made: Edition) -> Html {
+  original = made.recipe.lines()
+  var y = columns_top + 62
+  var parts: List<Html> = [paper.text(left, columns_top, heading, "What she wrote")]
+  for at, line in original[..original.size - 1] {
+    parts.push(paper.text(left, y, Style { size: 34 }, "{at + 1}."))
+    parts.push(
+      paper.paragraph(left + 44, edit y, recipe_room - 44, Style { size: 34 }, line.text())
+    )
+    y += 18
+  }
+
+  y += 44
+  parts.push(paper.text(left, y, heading, "Walking the note home"))
+  y += 58
+  for trail in wording.note_trails(made) {
+    parts.push(paper.paragraph(left, edit y, recipe_room, Style { size: 31 }, trail))
+    y += 12
+  }
+
+  "{parts}"
+}
+
+// Also returns how far down the page it reaches.
+fn reasoning(made: Edition) -> (Html, Int) {
+  style = Style { size: 30 }
+  var y = columns_top + 62
+  var parts: List<Html> = [
+    paper.text(reasoning_left, columns_top, heading, "How to find the order"),
+  ]
+  for step in made.solution.steps {
+    parts.push(paper.text(reasoning_left, y, style, "•"))
+    words = wording.explain(made.puzzle.cards, step)
+    parts.push(
+      paper.paragraph(reasoning_left + 30, edit y, right - reasoning_left - 30, style, words)
+    )
+    y += 14
+  }
+
+  ("{parts}", y)
+}
