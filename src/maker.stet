@@ -1,5 +1,4 @@
 // Proposes puzzles of the grade that was asked for.
-import arrays
 import random
 import ./cookbook { Recipe }
 import ./lines { Line }
@@ -86,10 +85,8 @@ pub fn attempt(recipe: Recipe, grade: Grade, edit rng: random.Rng) -> Draft? {
 fn deal(original: [Line], edit rng: random.Rng) -> Cards {
   var cast = copy Translator.all
   rng.shuffle(edit cast)
-  var cards: Cards = arrays.map([0, 1, 2, 3, 4, 5], seat => Card {
-    translator: cast[seat],
-    failing: cast[seat].failing(),
-  })
+  full = cast[..6].map(translator => Card { translator, failing: translator.failing() })
+  var cards: Cards = [full[0], full[1], full[2], full[3], full[4], full[5]]
 
   // Leaving out a few pairs varies the cards, and keeps the suspects for a word few.
   for edit card in cards {
