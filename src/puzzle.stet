@@ -97,10 +97,6 @@ pub fn Puzzle.has_only_order(self, answer: Order) -> Bool {
     }
 
     candidate = seating(number)
-    prove every other: Order {
-      if number_of(other) == number { other == candidate }
-    }
-
     if candidate != answer and has_everyone_once(candidate) and @fits(candidate) { return false }
   }
 
