@@ -117,6 +117,9 @@ fn goose(x: Int, y: Int, tilt: Int) -> Html {
     """
 }
 
+// A sheet has its own margins, and a browser's would push it onto a second page.
+const no_margins = "<?xml-stylesheet type='text/css' href='data:text/css,@page%7Bmargin:0%7D'?>\n"
+
 // A whole SVG file, with the masthead above the body.
 pub fn sheet(title: Str, label: Str, remark: Str, body: [Html]) -> Text {
   masthead: List<Html> = [
@@ -134,5 +137,5 @@ pub fn sheet(title: Str, label: Str, remark: Str, body: [Html]) -> Text {
     {masthead}{body}</svg>
 
     """
-  whole.xml()
+  no_margins + whole.xml()
 }
