@@ -7,6 +7,8 @@
 - The spec doesn't say what counts as guessing. Here a step of reasoning looks at one remembered
   word, tries the orders of the two or three translators who could touch it, and uses what is
   already known. Anything more, such as supposing an order and testing it on other lines, is a guess.
+  Joining facts up (A before B and B before C) doesn't count as a step. Nor does the grade allow for
+  shortcuts, such as spotting that a hidden line must have been "Preheat the oven".
 
 ## What must always hold
 1. Exactly one order of the six translators fits the lines that the family remembers.
@@ -16,3 +18,17 @@
 5. The restored recipe is one that I could cook, and it ends with a note from Grandmother.
 6. The puzzle page doesn't give away the order, the dish or the note.
 7. An answer sheet belongs to the puzzle with the same number and grade, whenever I print it.
+
+## Other rules
+- The family remembers three or four of the eight steps, and never the note.
+- Every line has some nonsense in it, and every translator gets something wrong.
+- Every marked word of the note is garbled, and at least one is more than one card from home.
+- A card lists at most twelve entries, and only words that could come up in its recipe. It's the whole
+  truth for its puzzle, though the same translator may have other words in another.
+- The cards stand in a random order.
+- The three grades of one number are unrelated puzzles. A random number is from 1 to 99,999.
+- `answer` needs both the number and the grade.
+- `save` makes its folder, and replaces sheets of the same number and grade, which it names like
+  geese-482-easy-puzzle.svg and geese-482-easy-answer.svg.
+- A change to the recipes, the translators' words or the search renumbers the puzzles, and so breaks
+  rule 7 for sheets that are already printed.
