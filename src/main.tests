@@ -51,3 +51,15 @@ test "a folder that can't be made is reported" with scenarios {
     expect refusal.exit_code == 1 and refusal.stdout == "" and refusal.stderr.contains("taken")
   })
 }
+
+// What the program has to print, in files named like 92-easy-answer.txt.
+const printed = embed "printed/"
+
+test "puzzles and answers are printed exactly as the owner gave them" with scenarios {
+  (name, expected) = printed[each(0..printed.size)]
+  [number, grade, command] = name.trim_suffix(".txt").split('-').list() else panic("a bad name")
+  with_tool(() => {
+    expect run_command("{command} --number {number} --grade {grade}")
+      == CommandResult { stdout: expected.utf8() else panic("not text") }
+  })
+}
