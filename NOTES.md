@@ -1,15 +1,5 @@
 # Notes
 
-## Open questions
-- The spec's translators sound as if they lose information ("turns anything round into a bird"), yet
-  only one original may fit. So every confusion here runs both ways: whoever turns an egg into a
-  goose also turns a goose into an egg. Nobody has to pick an original because it sounds like food.
-- The spec doesn't say what counts as guessing. Here a step of reasoning looks at one remembered
-  word, tries the orders of the two or three translators who could touch it, and uses what is
-  already known. Anything more, such as supposing an order and testing it on other lines, is a guess.
-  Joining facts up (A before B and B before C) doesn't count as a step. Nor does the grade allow for
-  shortcuts, such as spotting that a hidden line must have been "Preheat the oven".
-
 ## What must always hold
 1. Exactly one order of the six translators fits the lines that the family remembers.
 2. With that order, each printed line has exactly one original, and it's what Grandmother wrote.
@@ -20,6 +10,11 @@
 7. An answer sheet belongs to the puzzle with the same number and grade, whenever I print it.
 
 ## Other rules
+- Every confusion runs both ways: whoever turns an egg into a goose also turns a goose into an egg.
+- A step of reasoning takes one remembered word and at most three translators, and uses what's
+  already known. Anything more, such as supposing an order and testing it on other lines, is a guess.
+- Joining facts up (A before B and B before C) doesn't count as a step. Nor does the grade allow for
+  shortcuts, such as spotting that a hidden line must have been "Preheat the oven".
 - The family remembers three or four of the eight steps, and never the note.
 - Every line has some nonsense in it, and every translator gets something wrong.
 - Every marked word of the note is garbled, and at least one is more than one card from home.
