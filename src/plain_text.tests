@@ -185,3 +185,13 @@ test "a stranger finds one order from the page, in the grade's rounds, and it's 
       == read_items(page.printed[at])
   }
 }
+
+test "Agnes speaks of eggs and buttons only when her card swaps them" {
+  (number, grade, sentence) = each(
+    (92, Grade.easy, "Confuses the kitchen with the sewing room."),
+    (46, Grade.easy, "Confuses the kitchen with the sewing room."),
+    (2, Grade.medium, "Confuses eggs with buttons, and the kitchen with the sewing room."),
+  )
+  page = puzzle_text(edition.make(number, grade).puzzle, number, grade)
+  expect page.contains("A: Agnes Ploom, who writes Hemmish\n   {sentence}\n")
+}
