@@ -1,6 +1,8 @@
 // Small puzzles that tests can write by hand.
+import random
 import ./failings { Failing }
 import ./lines { line }
+import ./maker { max_card_entries }
 import ./puzzle { Card, Cards, Entry, Puzzle }
 import ./translators { Translator, pairs }
 
@@ -12,6 +14,18 @@ pub fn cards_of(swaps: [Str; 6]) -> Cards {
   })
 
   [card[0], card[1], card[2], card[3], card[4], card[5]]
+}
+
+// A card with a random handful of the translator's entries, as any way of dealing might leave.
+pub fn random_card(translator: Translator, edit rng: random.Rng) -> Card {
+  whole = translator.failing()
+  size = rng.between(1, min(whole.size(), max_card_entries))
+  failing = match whole {
+    :swaps(swaps) => Failing.swaps(rng.sample(swaps, size))
+    :miscounts(miscount, words) => Failing.miscounts(miscount, rng.sample(words, size))
+  }
+
+  Card { translator, failing }
 }
 
 // Each memory is an original and what was printed.
