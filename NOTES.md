@@ -8,6 +8,7 @@
 5. The restored recipe is one that I could cook, and it ends with a note from Grandmother.
 6. The puzzle page doesn't give away the order, the dish or the note.
 7. An answer sheet belongs to the puzzle with the same number and grade, whenever I print it.
+8. If a card's sentence says that one named word is confused with another, the card lists that swap.
 
 ## Other rules
 - Every confusion runs both ways: whoever turns an egg into a goose also turns a goose into an egg.
@@ -20,6 +21,8 @@
 - Every marked word of the note is garbled, and at least one is more than one card from home.
 - A card lists at most twelve entries, and only words that could come up in its recipe. It's the whole
   truth for its puzzle, though the same translator may have other words in another.
+- Agnes's sentence is "Confuses eggs with buttons, and the kitchen with the sewing room." if her card
+  lists that swap, and otherwise "Confuses the kitchen with the sewing room."
 - The cards stand in a random order.
 - The three grades of one number are unrelated puzzles. A random number is from 1 to 99,999.
 - `answer` needs both the number and the grade.

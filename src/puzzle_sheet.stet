@@ -48,7 +48,7 @@ fn draw_card(x: Int, y: Int, card: Card) -> Html {
     ),
     paper.text(x + 110, y + 53, Style { size: 39, is_bold: true }, who.full_name),
     paper.text(x + column - 24, y + 51, Style { size: 28, align: :end }, "writes {who.language}"),
-    paper.text(x + 110, y + 92, Style { size: 28, is_italic: true }, who.habit),
+    paper.text(x + 110, y + 92, Style { size: 28, is_italic: true }, wording.sentence(card)),
     paper.rule(x + 24, x + column - 24, y + 112, 1),
   ]
 

@@ -6,7 +6,9 @@ test "the sheet has every card entry and line, and nothing of the answer" {
   for card in made.puzzle.cards {
     listed = wording.entries(card).join("\n")
     who = card.translator
-    expect said.contains("{who.full_name}\nwrites {who.language}\n{who.habit}\n{listed}\n")
+    expect said.contains(
+      "{who.full_name}\nwrites {who.language}\n{wording.sentence(card)}\n{listed}\n"
+    )
   }
 
   flowing = said.replace("\n", " ")

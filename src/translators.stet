@@ -3,9 +3,10 @@ import ./failings { Failing, Pair, Pairs }
 import ./lines { word_named }
 import ./words { Word }
 
-// No two names have the same initial, since solvers write just that.
+// No two names have the same initial, since solvers write just that. A habit names no
+// particular swap, because a card may leave that one out.
 pub table Translator | full_name: Str | language: Str     | habit: Str {
-  agnes              | "Agnes Ploom"  | "Hemmish"         | "Confuses eggs with buttons, and the kitchen with the sewing room."
+  agnes              | "Agnes Ploom"  | "Hemmish"         | "Confuses the kitchen with the sewing room."
   bertil             | "Bertil Quill" | "High Ovolese"    | "Turns anything round into a bird, and birds into round things."
   cosima             | "Cosima Twyce" | "Dittonian"       | "Doubles the number of whatever has wings."
   dorian             | "Dorian Pell"  | "Court Pardonese" | "Cannot tell kitchen work from good manners."

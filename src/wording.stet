@@ -29,6 +29,15 @@ pub table promise(grade: Grade) -> Str {
   :hard   => "Three deductions have to build on each other."
 }
 
+// The sentence on a card. It names a swap only if the card lists it.
+pub fn sentence(card: Card) -> Text {
+  if card.translator is :agnes and card.failing.apply(Phrase { word: :egg }).word is :button {
+    return "Confuses eggs with buttons, and the kitchen with the sewing room."
+  }
+
+  card.translator.habit
+}
+
 // What a card lists: pairs such as "egg ↔ goose", or the words whose number changes.
 pub fn entries(card: Card) -> List<Text> {
   match card.failing {
