@@ -1,5 +1,7 @@
 import random
 import ./edition
+import ./failings { Failing, Pair }
+import ./lines { word_named }
 import ./plain_text
 import ./puzzle { Puzzle }
 import ./puzzle_sheet
@@ -69,4 +71,64 @@ test "two words of a kind that a card's sentence names together are a pair on th
       }
     }
   }
+}
+
+test "a card's pairs are printed the same, whichever way round and in whatever order it holds them" {
+  (translator, medium) = (each(Translator.all), each(Medium.all))
+  var rng = random.new(2)
+  for _ in 0..30 {
+    card = random_card(translator, edit rng)
+    :swaps(swaps) = card.failing else return
+    var jumbled = List<Pair>()
+    for pair in rng.sample(swaps, swaps.size) {
+      jumbled.push(if rng.chance(0.5) { Pair { left: pair.right, right: pair.left } } else { pair })
+    }
+
+    expect read_card(Card { translator, failing: :swaps(jumbled) }, medium)
+      == read_card(card, medium)
+  }
+}
+
+// Letter by letter, with a space before any letter, and a word before a longer one that it starts.
+fn is_earlier(one: Str, other: Str) -> Bool {
+  alphabet = " abcdefghijklmnopqrstuvwxyz"
+  for at in 0..min(one.size, other.size) {
+    if one[at] == other[at] { continue }
+    return (alphabet.find(one[at]) else panic("not a letter"))
+      < (alphabet.find(other[at]) else panic("not a letter"))
+  }
+
+  one.size < other.size
+}
+
+test "a card lists just its own swaps, alphabetically within each pair and by their left sides" {
+  (translator, medium) = (each(Translator.all), each(Medium.all))
+  var rng = random.new(3)
+  for _ in 0..30 {
+    card = random_card(translator, edit rng)
+    :swaps(swaps) = card.failing else return
+    pairs = read_card(card, medium).pairs
+    expect pairs.size == swaps.size
+    for at, (left, right) in pairs {
+      expect swaps.any(pair => pair.has(word_named(left)) and pair.has(word_named(right)))
+      expect is_earlier(left, right)
+      if at > 0 { expect is_earlier(pairs[at - 1].0, left) }
+    }
+  }
+}
+
+test "articles count, a space comes before a letter, and a word before a longer one" {
+  failing = Failing.swaps(
+    translators.pairs(
+      "excuse/accuse drum_on/row the_queen/a_peasant pot/drum potato/pan sandpaper/sand"
+    )
+  )
+  expect entries(Card { translator: :greta, failing }) == [
+    "a peasant ↔ the queen",
+    "accuse ↔ excuse",
+    "drum ↔ pot",
+    "drum on ↔ row",
+    "pan ↔ potato",
+    "sand ↔ sandpaper",
+  ]
 }
