@@ -9,6 +9,8 @@
 6. The puzzle page doesn't give away the order, the dish or the note.
 7. An answer sheet belongs to the puzzle with the same number and grade, whenever I print it.
 8. If a card's sentence says that one named word is confused with another, the card lists that swap.
+9. The side that a word stands on, and a pair's place on its card, tell me nothing but how the words
+   are spelled.
 
 ## Other rules
 - Every confusion runs both ways: whoever turns an egg into a goose also turns a goose into an egg.
@@ -23,6 +25,9 @@
   truth for its puzzle, though the same translator may have other words in another.
 - Agnes's sentence is "Confuses eggs with buttons, and the kitchen with the sewing room." if her card
   lists that swap, and otherwise "Confuses the kitchen with the sewing room."
+- A pair has its alphabetically earlier side on the left, and a card's pairs go by their left sides.
+  Sides are compared as printed, letter by letter, with "a", "an" and "the" included. A space comes
+  before any letter, and a word before a longer one that starts with it.
 - The cards stand in a random order.
 - The three grades of one number are unrelated puzzles. A random number is from 1 to 99,999.
 - `answer` needs both the number and the grade.

@@ -1,5 +1,6 @@
 // The sentences that the text and the printed sheets share.
 import ./edition { Edition, Number }
+import ./failings { Pair }
 import ./lines { Phrase }
 import ./maker { Grade }
 import ./pencil { Fact, Step }
@@ -38,12 +39,18 @@ pub fn sentence(card: Card) -> Text {
   card.translator.habit
 }
 
+// A pair's words in alphabetical order. As the pair holds them, the left one tends to be nearer to
+// what Grandmother wrote, which would give her note away.
+fn sides(pair: Pair) -> (Text, Text) {
+  (one, other) = (pair.left.text(), pair.right.text())
+  if one < other { (one, other) } else { (other, one) }
+}
+
 // What a card lists: pairs such as "egg ↔ goose", or the words whose number changes.
 pub fn entries(card: Card) -> List<Text> {
   match card.failing {
-    :swaps(pairs) => pairs
-      .sorted_by(pair => (Int(pair.left.kind), pair.left.name))
-      .map(pair => "{pair.left.text()} ↔ {pair.right.text()}")
+    :swaps(pairs) =>
+      pairs.map(pair => sides(pair)).sorted().map(((left, right)) => "{left} ↔ {right}")
     :miscounts(miscount, words) => {
       sum = match miscount {
         :doubles => "× 2"
