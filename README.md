@@ -39,6 +39,8 @@ overflow. The largest in a recipe is 50.)
   and grade. The SVG sheets are compared with the puzzle's own text.
 - That the search finds a puzzle, which is tried for every recipe at every grade.
 - That the puzzle page leaves out the answer, that the type fits the page, and the pictures.
-- That a number keeps its puzzle.
+- That a card's sentence names no swap that the card leaves out, and that its pairs are printed by
+  their spelling alone. Random cards of every translator are read back from the text and the sheet.
+- That a number keeps its puzzle. The answers to Nos. 1 to 20 are pinned at every grade.
 - That the recipes make sense as food. They're written by hand, and tests only check basics, such as
   that the oven is heated before anything is baked. Nobody has cooked them.
