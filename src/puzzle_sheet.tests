@@ -1,6 +1,8 @@
 import ./cookbook { Recipe }
 import ./lines { Phrase }
 import ./maker { max_card_entries }
+import ./plain_text
+import ./proofreader { Row, rows_on }
 import ./samples { words_on }
 import ./translators { Translator }
 import ./words { Word }
@@ -24,6 +26,44 @@ test "the sheet has every card entry and line, and nothing of the answer" {
   }
 
   expect not flowing.contains(made.recipe.dish.title)
+}
+
+// Reads the two versions of the recipe across the sheet, and lays them out as the text does.
+fn recipe_as_text(rows: [Row]) -> Text {
+  var text = ""
+  for at, name in ["1.", "2.", "3.", "4.", "5.", "6.", "7.", "8.", "P.S."] {
+    label = rows.first_where(row => row.marked == name) else panic("a line has no label")
+    beside = rows.filter(row => row.x > label.x and (row.y - label.y).abs() < row_height / 2)
+    printed = beside.filter(row => row.x < paper.width / 2).map(row => row.marked)
+    remembered = beside.filter(row => row.x >= paper.width / 2).map(row => row.marked)
+    text.add("{at + 1}. {printed.join(" ")}\n")
+    if not remembered.is_empty() {
+      text.add("   The family remembers: {remembered.join(" ")}\n")
+    }
+  }
+
+  text
+}
+
+// The tests of plain_text show that the bracketed words are the ones that change.
+test "the bold words are the text's bracketed ones, and each memory stands beside its line" {
+  set_time_limit(120s)
+  made = edition.make(each(1..=12), each(Grade.all))
+  rows = rows_on(draw(made.puzzle, made.number, made.grade))
+  text = plain_text.puzzle_text(made.puzzle, made.number, made.grade)
+  expect text.cut_text("IN THE NEWSPAPER\n").1 == recipe_as_text(rows)
+  expect rows.any(row => row.marked.starts_with("Only the bold words change"))
+}
+
+test "a line of any recipe has just its phrases in bold, wherever its rows break" {
+  line = cookbook.recipes[each(0..cookbook.recipes.size)].lines()[each(0..9)]
+  for room in [recipe_room, recipe_room / 2, recipe_room / 3] {
+    rows = rows_on(paper.recipe_line(0, 0, room, Style { size: recipe_size }, line).xml())
+    stretches = rows.map(row => row.marked).join(" ").replace("]", "[").split('[').map(s => "{s}")
+    expect stretches.size == 2 * line.phrases.size + 1
+    for at, plain in line.wording { expect stretches[2 * at] == plain }
+    for at, bold in line.phrases { expect stretches[2 * at + 1].lower_ascii() == bold.text() }
+  }
 }
 
 test "lines fit their rows, and cards need no type below 7 points" {
