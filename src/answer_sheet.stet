@@ -13,18 +13,23 @@ const reasoning_left = left + recipe_room + 60
 const heading = Style { size: 36, is_bold: true }
 
 pub fn draw(made: Edition) -> Text {
+  picture = still_life.picture_of(made.recipe.dish, 230, 125)
+  body: List<Html> = [
+    halftone.print(picture, left, 255, right - left, 1000),
+    caption(made),
+    recipe(made),
+    reasoning(made).0,
+  ]
+  paper.sheet(wording.title, wording.label(made.number, made.grade), "The answer sheet", body)
+}
+
+// The dish's name, the note and the order.
+fn caption(made: Edition) -> Html {
   cards = made.puzzle.cards
   original = made.recipe.lines()
   names = made.solution.order.map(seat => cards[seat].translator.first_name())
   note = Style { size: 70, is_italic: true, align: :middle, color: "#1f3a6e" }
-  body: List<Html> = [
-    halftone.print(
-      still_life.picture_of(made.recipe.dish, 230, 125),
-      left,
-      255,
-      right - left,
-      1000,
-    ),
+  parts: List<Html> = [
     paper.text(
       middle,
       1315,
@@ -40,10 +45,8 @@ pub fn draw(made: Edition) -> Text {
       "Grandmother → {names.join(" → ")} → the newspaper",
     ),
     paper.rule(left, right, 1582),
-    recipe(made),
-    reasoning(made).0,
   ]
-  paper.sheet(wording.title, wording.label(made.number, made.grade), "The answer sheet", body)
+  "{parts}"
 }
 
 fn recipe(made: Edition) -> Html {

@@ -1,5 +1,11 @@
 import ./maker { Grade }
-import ./samples { words_on }
+import ./cookbook
+import ./lines { Line, Phrase }
+import ./translators { Translator }
+import ./pencil { Clue, Fact, Step }
+import ./proofreader { misfits, rows_on }
+import ./puzzle { Card }
+import ./samples { Journey, journeys, words_on }
 
 test "the sheet has the dish in dots, the note, the order, the recipe and every step" {
   made = edition.make(2, :medium)
@@ -17,6 +23,72 @@ test "the sheet has the dish in dots, the note, the order, the recipe and every 
 }
 
 test "the reasoning ends above the bottom margin" {
-  expect reasoning(edition.make(each(1..=20), each(Grade.easy, Grade.medium))).1
-    <= paper.height - 50
+  set_time_limit(120s)
+  expect reasoning(edition.make(each(1..=20), each(Grade.all))).1 <= paper.height - 50
+}
+
+test "at every grade, no type runs into a margin or other type" {
+  set_time_limit(120s)
+  made = edition.make(each(21..=40), each(Grade.all))
+  (steps, arguments) = (rows_on(recipe(made).xml()), rows_on(reasoning(made).0.xml()))
+  expect misfits(rows_on(caption(made).xml()) + steps + arguments).is_empty()
+  expect steps.all(row => row.extent().right <= left + recipe_room)
+}
+
+// Every fact about three suspects is mentioned, and all but one of their orders.
+fn longest_step(original: Phrase, printed: Phrase) -> Step {
+  ways = puzzle.arrangements([0, 1, 2])
+  Step {
+    round: 2,
+    clue: Clue { line_number: 8, original, printed, suspects: [0, 1, 2], ways: copy ways[..5] },
+    relies_on: [Fact { earlier: 0, later: 1 }, Fact { earlier: 0, later: 2 }],
+    learned: [Fact { earlier: 1, later: 2 }],
+  }
+}
+
+test "the reasoning fits even if it has the most steps, and each is as long as a step can be" {
+  var made = edition.make(1, :easy)
+  steps = cookbook.recipes[each(0..cookbook.recipes.size)].lines()[..8]
+    .flat_map(line => line.phrases)
+    .flat_map(
+      phrase => journeys(phrase)
+        .filter(journey => journey.hands.size <= pencil.max_suspects)
+        .map(journey => longest_step(phrase, journey.end))
+    )
+  longest = steps.max_by(step => paper.measure(wording.explain(made.puzzle.cards, step), Style {
+    size: 1000,
+  })) else panic("a recipe has phrases")
+
+  made.solution.steps = List.filled(maker.max_steps, longest)
+  expect misfits(rows_on(reasoning(made).0.xml())).is_empty()
+}
+
+// Has every word of the note go on this journey, with idle translators to make up the six.
+fn Edition.send_note_on(edit self, journey: Journey) {
+  @solution.order = [0, 1, 2, 3, 4, 5]
+  for edit card in @puzzle.cards { card.failing = :swaps([]) }
+  for seat, translator in journey.hands {
+    @puzzle.cards[seat] = Card { translator, failing: translator.failing() }
+  }
+
+  note = @recipe.lines()[8]
+  @puzzle.entries[8].printed = Line { ..note, phrases: note.phrases.map(_ => journey.end) }
+}
+
+test "the left column fits for every recipe, however far each word of the note has to walk" {
+  set_time_limit(120s)
+  var made = edition.make(1, :easy)
+  made.recipe = cookbook.recipes[each(0..cookbook.recipes.size)]
+  for journey in made.recipe.lines()[8].phrases.flat_map(phrase => journeys(phrase)) {
+    made.send_note_on(journey)
+    expect misfits(rows_on(recipe(made).xml())).is_empty()
+  }
+}
+
+test "every dish's name and note fit above the six longest names" {
+  var made = edition.make(1, :easy)
+  made.recipe = cookbook.recipes[each(0..cookbook.recipes.size)]
+  longest = Translator.all.sorted_by(who => -paper.measure(who.first_name(), Style { size: 1000 }))
+  for seat in 0..6 { made.puzzle.cards[seat].translator = longest[seat] }
+  expect misfits(rows_on(caption(made).xml())).is_empty()
 }

@@ -26,7 +26,12 @@ const letter_widths = [
 ]
 
 // An SVG file can't wrap its own text, so this estimates how wide it will be.
-pub fn measure(text: Str, style: Style) -> Int {
+pub fn measure(text: Str, style: Style) -> Int { fine_width(text, style) / fine_units }
+
+// Rounding each word of a row down would let the row run over, so wrapping counts in these.
+const fine_units = 100_000
+
+fn fine_width(text: Str, style: Style) -> Int {
   var total = 0
   for letter in text.chars {
     total += match letter {
@@ -39,11 +44,11 @@ pub fn measure(text: Str, style: Style) -> Int {
     }
   }
 
-  total * style.size * (if style.is_bold { 110 } else { 102 }) / 100_000
+  total * style.size * (if style.is_bold { 110 } else { 102 })
 }
 
 pub fn wrap(text: Str, style: Style, room: Int) -> List<Text> {
-  wrapping.at_spaces(text, F64(room), words => F64(measure(words, style)))
+  wrapping.at_spaces(text, F64(room * fine_units), words => F64(fine_width(words, style)))
 }
 
 fn styled(x: Int, y: Int, style: Style, content: Html) -> Html {

@@ -1,5 +1,5 @@
 // Reads the type on a saved sheet back from its SVG.
-import ./paper { Align }
+import ./paper { Align, Style }
 
 // A row of type. Brackets in `marked` show which of its words are bold.
 pub data Row { x: Int, y: Int, size: Int, align: Align, marked: Text }
@@ -23,4 +23,58 @@ pub fn rows_on(svg: Str) -> List<Row> {
       marked: if attribute(tag, "font-weight") == "bold" { "[{words}]" } else { words },
     }
   })
+}
+
+// The paper that a row covers, by the program's own estimate of its width.
+pub data Extent { left: Int, right: Int, top: Int, bottom: Int }
+
+pub fn Row.extent(self) -> Extent {
+  var width = 0
+  for at, stretch in @marked.replace("]", "[").split('[').list() {
+    width += paper.measure(stretch, Style { size: @size, is_bold: at % 2 == 1 })
+  }
+
+  left = match @align {
+    :start => @x
+    :middle => @x - width / 2
+    :end => @x - width
+  }
+
+  Extent { left, right: left + width, top: @y - @size * 7 / 10, bottom: @y + @size / 4 }
+}
+
+fn Extent.meets(self, other: Extent) -> Bool {
+  @left < other.right and other.left < @right and @top < other.bottom and other.top < @bottom
+}
+
+const lowest_type = paper.height - 50
+
+// The rows that run into a margin or an earlier row.
+pub fn misfits(rows: [Row]) -> List<Text> {
+  extents = rows.map(row => row.extent())
+  var found = List<Text>()
+  for at, extent in extents {
+    is_inside = paper.left <= extent.left
+      and extent.right <= paper.right
+      and 50 <= extent.top
+      and extent.bottom <= lowest_type
+    if not is_inside or extents[..at].any(other => other.meets(extent)) {
+      found.push(rows[at].marked)
+    }
+  }
+
+  found
+}
+
+test "type that runs over the edge or into other type is noticed" {
+  row = Row { x: 1000, y: 1000, size: 30, align: :start, marked: "two [geese]" }
+  expect misfits([row, Row { ..row, y: 1036 }, Row { ..row, align: :end }]).is_empty()
+  for stray in [
+    Row { ..row, x: paper.right - 100 },
+    Row { ..row, x: paper.left + 100, align: :end },
+    Row { ..row, y: lowest_type },
+    Row { ..row, y: 1020 },
+  ] {
+    expect misfits([row, stray]).size == 1
+  }
 }

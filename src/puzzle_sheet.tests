@@ -1,14 +1,14 @@
 import ./cookbook { Recipe }
-import ./lines { Phrase }
+import ./lines { Line, Phrase }
 import ./maker { max_card_entries }
 import ./plain_text
-import ./proofreader { Row, rows_on }
-import ./samples { words_on }
+import ./proofreader { Row, misfits, rows_on }
+import ./samples { journeys, words_on }
 import ./translators { Translator }
 import ./words { Word }
 
 test "the sheet has every card entry and line, and nothing of the answer" {
-  made = edition.make(each(1..=10), :easy)
+  made = edition.make(each(1..=10), each(Grade.all))
   said = words_on(draw(made.puzzle, made.number, made.grade))
   for card in made.puzzle.cards {
     listed = wording.entries(card).join("\n")
@@ -73,6 +73,33 @@ test "lines fit their rows, and cards need no type below 7 points" {
   }
 
   for card in made.puzzle.cards { expect entry_style(wording.entries(card)).size >= 25 }
+}
+
+test "at every grade, no type runs into a margin or other type" {
+  set_time_limit(120s)
+  made = edition.make(each(1..=20), each(Grade.all))
+  expect misfits(rows_on(draw(made.puzzle, made.number, made.grade))).is_empty()
+}
+
+test "every line of every recipe fits two rows, however long its nonsense is" {
+  recipe = cookbook.recipes[each(0..cookbook.recipes.size)]
+  style = Style { size: 1000, is_bold: true }
+  for line in recipe.lines() {
+    widest = line.phrases.map(phrase => {
+      journeys(phrase).map(journey => journey.end).max_by(end => paper.measure(end.text(), style))
+        else panic("a phrase can always stay as it is")
+    })
+
+    expect paper.recipe_rows(line, recipe_size, recipe_room).size <= 2
+    expect paper.recipe_rows(Line { ..line, phrases: widest }, recipe_size, recipe_room).size <= 2
+  }
+}
+
+test "each translator's name, language and sentence stay on their card" {
+  translator = each(Translator.all)
+  card = Card { translator, failing: translator.failing().limited_to(word => word == :egg) }
+  rows = rows_on(draw_card(left, 490, card).xml())
+  expect misfits(rows).is_empty() and rows.all(row => row.extent().right < left + column)
 }
 
 // Every word that this recipe's words could turn into, with any translators in any order.

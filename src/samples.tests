@@ -1,7 +1,7 @@
 // Small puzzles that tests can write by hand.
 import random
 import ./failings { Failing }
-import ./lines { line }
+import ./lines { Phrase, line }
 import ./maker { max_card_entries }
 import ./puzzle { Card, Cards, Entry, Puzzle }
 import ./translators { Translator, pairs }
@@ -26,6 +26,26 @@ pub fn random_card(translator: Translator, edit rng: random.Rng) -> Card {
   }
 
   Card { translator, failing }
+}
+
+// The translators who changed a phrase, from first to last, and what they made of it.
+pub data Journey { hands: List<Translator>, end: Phrase }
+
+// Everything that could happen to a phrase in any puzzle, whichever six translators it has.
+pub fn journeys(start: Phrase) -> List<Journey> {
+  var found: List<Journey> = [Journey { hands: [], end: start }], done = 0
+  while done < found.size {
+    so_far = copy found[done]
+    done += 1
+    if so_far.hands.size == 6 { continue }
+    for next in Translator.all {
+      end = next.failing().apply(so_far.end)
+      if end == so_far.end or so_far.hands.has(next) { continue }
+      found.push(Journey { hands: so_far.hands + [next], end })
+    }
+  }
+
+  found
 }
 
 // Each memory is an original and what was printed.
