@@ -125,13 +125,20 @@ fn goose(x: Int, y: Int, tilt: Int) -> Html {
 // A sheet has its own margins, and a browser's would push it onto a second page.
 const no_margins = "<?xml-stylesheet type='text/css' href='data:text/css,@page%7Bmargin:0%7D'?>\n"
 
+// A very long number is set smaller, to keep it off the geese.
+fn label_style(label: Str) -> Style {
+  var style = Style { size: 40, is_bold: true, align: :end }
+  while measure(label, style) > right - 1400 { style.size -= 1 }
+  style
+}
+
 // A whole SVG file, with the masthead above the body.
 pub fn sheet(title: Str, label: Str, remark: Str, body: [Html]) -> Text {
   masthead: List<Html> = [
     text(left, 205, Style { size: 108, is_bold: true }, title),
     goose(1150, 222, 0),
     goose(1325, 222, -14),
-    text(right, 160, Style { size: 40, is_bold: true, align: :end }, label),
+    text(right, 160, label_style(label), label),
     text(right, 205, Style { size: 29, is_italic: true, align: :end }, remark),
     rule(left, right, 226, 6),
     rule(left, right, 236),
