@@ -34,17 +34,10 @@ pub fn make(number: Number, grade: Grade) -> Edition {
   // Each grade has its own stream, so that solving one doesn't spoil another of the same number.
   var rng = random.stream(number, grade.rounds)
   recipe = cookbook.recipes[rng.below(cookbook.recipes.size)]
-  loop {
-    draft = maker.attempt(recipe, grade, edit rng) else continue
-    if not is_sound(draft, grade) { panic("the search proposed a faulty puzzle") }
-    return Edition {
-      number,
-      grade,
-      recipe: draft.recipe,
-      puzzle: draft.puzzle,
-      solution: draft.solution,
-    }
-  }
+  draft = maker.search(recipe, grade, maker.max_attempts, edit rng)
+    else panic("this recipe can't be set at this grade")
+  if not is_sound(draft, grade) { panic("the search proposed a faulty puzzle") }
+  Edition { number, grade, recipe: draft.recipe, puzzle: draft.puzzle, solution: draft.solution }
 }
 
 fn is_sound(draft: Draft, grade: Grade) -> Bool {

@@ -9,6 +9,16 @@ test "a number and a grade always give the same puzzle" {
   expect make(7, :medium).puzzle != make(8, :medium).puzzle
 }
 
+test "any number has a puzzle, with nonsense in every line" (number: Number, grade: Grade) {
+  set_time_limit(120s)
+  made = make(number, grade)
+  original = made.recipe.lines()
+  for at, entry in made.puzzle.entries { expect entry.printed.text() != original[at].text() }
+  expect made.puzzle.entries.count(entry => entry.remembered is not none) is 3 | 4
+  expect made.puzzle.entries[8].remembered is none
+  expect made.solution.steps.size <= maker.max_steps
+}
+
 test "the check refuses each kind of faulty puzzle" {
   good = draft_of(make(1, :medium))
   expect is_sound(good, :medium) and not is_sound(good, :easy) and not is_sound(good, :hard)

@@ -31,8 +31,21 @@ fn choices(count: Size, size: Size) -> List<List<Int>> {
   found
 }
 
+// The hardest recipes take about 15,000 attempts on average, so bad luck won't use these up. A
+// recipe that can't be set at all does, in about a minute.
+pub const max_attempts = 1_000_000
+
+// Returns the first attempt that works, or none if they all fail.
+pub fn search(recipe: Recipe, grade: Grade, attempts: Int, edit rng: random.Rng) -> Draft? {
+  for _ in 0..attempts {
+    if attempt(recipe, grade, edit rng) is some(draft) { return draft }
+  }
+
+  none
+}
+
 // Tries one random set of cards in every order, with every choice of lines to remember.
-pub fn attempt(recipe: Recipe, grade: Grade, edit rng: random.Rng) -> Draft? {
+fn attempt(recipe: Recipe, grade: Grade, edit rng: random.Rng) -> Draft? {
   original = recipe.lines()
   cards = deal(original, edit rng)
   if not cards.all(card => 1 <= card.failing.size() <= max_card_entries) { return none }

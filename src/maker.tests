@@ -2,9 +2,7 @@ import ./cookbook
 
 fn draft_of(recipe: Recipe, grade: Grade) -> Draft {
   var rng = random.new(1)
-  loop {
-    if attempt(recipe, grade, edit rng) is some(draft) { return draft }
-  }
+  search(recipe, grade, max_attempts, edit rng) else panic("no puzzle was found")
 }
 
 test "choices lists each combination once" {
@@ -20,6 +18,17 @@ test "every recipe can be set at every grade" {
   expect draft.solution.rounds == grade.rounds
   expect draft.puzzle.entries.count(entry => entry.remembered is not none) is 3 | 4
   expect draft.puzzle.entries[8].remembered is none
+}
+
+test "the search gives up when its attempts run out, and more of them don't change its puzzle" {
+  var rng = random.new(1), failures = 0
+  while search(cookbook.recipes[0], :medium, 1, edit rng) is none { failures += 1 }
+
+  rng = random.new(1)
+  expect failures > 0 and search(cookbook.recipes[0], :medium, failures, edit rng) is none
+  rng = random.new(1)
+  expect search(cookbook.recipes[0], :medium, failures + 1, edit rng)
+    == draft_of(cookbook.recipes[0], :medium)
 }
 
 test "a card that speaks of anything covers every word that its translator really meets" {
