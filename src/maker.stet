@@ -110,7 +110,9 @@ fn deal(original: [Line], edit rng: random.Rng) -> Cards {
   var met = Set<(Int, Word)>()
   for line in original {
     for phrase in line.phrases {
-      pencil.each_change(cards, phrase, (seat, reached) => { _ = met.add((seat, reached.word)) })
+      for change in pencil.changes_to(cards, phrase) {
+        _ = met.add((change.seat, change.reached.word))
+      }
     }
   }
 

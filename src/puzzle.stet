@@ -28,40 +28,108 @@ pub fn has_everyone_once(order: Order) -> Bool {
 pub const all_orders: List<Order> = arrangements([0, 1, 2, 3, 4, 5])
   .map(seats => [seats[0], seats[1], seats[2], seats[3], seats[4], seats[5]])
 
+// Whether the row has each of these translators once, and nobody else.
+pub spec fn is_arrangement(row: [Seat], seats: [Seat]) -> Bool {
+  are_distinct(row) and every seat: Seat { row.has(seat) == seats.has(seat) }
+}
+
 // Every way to put these translators in a row.
 pub fn arrangements(seats: [Seat]) -> List<List<Seat>> {
-  if seats.is_empty() { return [[]] }
+  claim every row: List<Seat> {
+    if is_arrangement(row, seats) { result.has(row) }
+  }
+
+  claim every row in result { is_arrangement(row, seats) }
+
+  if seats.is_empty() {
+    prove every row: List<Seat> {
+      if row.size > 0 { row.has(row[0]) }
+    }
+
+    return [[]]
+  }
+
   var rows = List<List<Seat>>()
-  for first in seats {
-    for rest in arrangements(seats.filter(seat => seat != first)) {
+  for at, first in seats {
+    invariant every row in rows { is_arrangement(row, seats) }
+    invariant every row: List<Seat> {
+      if is_arrangement(row, seats) and row.size > 0 and seats[..at].has(row[0]) { rows.has(row) }
+    }
+
+    others = seats.filter(seat => seat != first)
+    endings = arrangements(others)
+    spec before = rows
+    for done, rest in endings {
+      invariant every row in rows { is_arrangement(row, seats) }
+      invariant every row in before { rows.has(row) }
+      invariant every ending in endings[..done] { rows.has([first] + ending) }
+
       var row: List<Seat> = [first]
       row.extend(rest)
+      proof first_and_rest(row, seats)
+      prove row[1..] == rest
       rows.push(row)
     }
+
+    prove every row: List<Seat> {
+      if is_arrangement(row, seats) and row.size > 0 and row[0] == first { rows.has(row) }
+    } by {
+      first_and_rest(row, seats)
+      prove endings.has(row[1..])
+      prove row == [first] + row[1..]
+    }
+  }
+
+  prove every row: List<Seat> {
+    if is_arrangement(row, seats) { row.has(seats[0]) and row.size > 0 and row.has(row[0]) }
   }
 
   rows
 }
 
+proof fn first_and_rest(row: [Seat], seats: [Seat]) {
+  require row.size > 0
+  claim is_arrangement(row, seats)
+    == (seats.has(row[0]) and is_arrangement(row[1..], seats.filter(seat => seat != row[0])))
+}
+
+pub spec fn are_distinct(seats: [Seat]) -> Bool {
+  every i in 0..seats.size {
+    every j in 0..i { seats[i] != seats[j] }
+  }
+}
+
+// Whether these translators, from first to last, make the one phrase into the other.
+pub spec fn turns_into(cards: Cards, route: [Seat], original: Phrase, printed: Phrase) -> Bool {
+  first = route.first() else return original == printed
+  cards[first].failing.apply(original) returns _
+    and turns_into(cards, route[1..], cards[first].failing.apply(original), printed)
+}
+
 // Passes a phrase through these translators, from first to last.
 pub fn garble(cards: Cards, route: [Seat], original: Phrase) -> Phrase {
+  claim every printed: Phrase {
+    turns_into(cards, route, original, printed) == (printed == result)
+  }
+
   // Walking home always works, and always ends at what was written.
   claim restore(cards, route, result) == original
 
-  last = route.last() else return original
-  cards[last].failing.apply(garble(cards, route[..route.size - 1], original))
+  first = route.first() else return original
+  garble(cards, route[1..], cards[first].failing.apply(original))
 }
 
 // Walks a phrase home, from the last translator to the first.
 pub fn restore(cards: Cards, route: [Seat], printed: Phrase) -> Phrase? {
-  last = route.last() else return printed
-  restore(cards, route[..route.size - 1], try cards[last].failing.undo(printed))
+  first = route.first() else return printed
+  cards[first].failing.undo(try restore(cards, route[1..], printed))
 }
 
 pub fn garble_line(cards: Cards, order: Order, original: Line) -> Line {
   claim result.wording == original.wording and result.phrases.size == original.phrases.size
   claim every at in 0..original.phrases.size {
     restore(cards, order, result.phrases[at]) == original.phrases[at]
+      and turns_into(cards, order, original.phrases[at], result.phrases[at])
   }
 
   Line { ..original, phrases: original.phrases.map(phrase => garble(cards, order, phrase)) }
