@@ -31,6 +31,9 @@ pub fn make(number: Number, grade: Grade) -> Edition {
   claim pencil.solve(pencil.clues_in(result.puzzle)) == result.solution
   claim result.solution.rounds == grade.rounds
 
+  // Each of its steps takes one remembered phrase and at most three suspects, and guesses nothing.
+  claim result.solution.is_reasoned() and result.solution.uses_only(result.puzzle)
+
   // Each grade has its own stream, so that solving one doesn't spoil another of the same number.
   var rng = random.stream(number, grade.rounds)
   recipe = cookbook.recipes[rng.below(cookbook.recipes.size)]

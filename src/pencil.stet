@@ -24,6 +24,10 @@ pub spec fn Fact.holds_in(self, order: Order) -> Bool {
   place(order, @earlier) < place(order, @later)
 }
 
+pub spec fn all_hold(facts: [Fact], order: Order) -> Bool {
+  every fact in facts { fact.holds_in(order) }
+}
+
 // Whether these translators come one after another in this order, with or without others between.
 spec fn keeps_to(order: Order, way: [Seat]) -> Bool {
   every j in 0..way.size {
@@ -50,7 +54,39 @@ pub data Step {
   learned: List<Fact>,
 }
 
+// What the step learns follows from its clue, and the facts that it says it relies on.
+pub spec fn Step.is_valid(self) -> Bool {
+  every order: Order {
+    if @clue.allows(order) and all_hold(@relies_on, order) { all_hold(@learned, order) }
+  }
+}
+
+// Whether this order agrees with all that these steps learned before that round.
+pub spec fn agrees_before(round: Int, steps: [Step], order: Order) -> Bool {
+  every step in steps {
+    if step.round < round { all_hold(step.learned, order) }
+  }
+}
+
+// Whatever a step relies on follows from steps that stand above it, in earlier rounds.
+pub spec fn build_on_each_other(steps: [Step]) -> Bool {
+  every at in 0..steps.size {
+    every order: Order {
+      if agrees_before(steps[at].round, steps[..at], order) { all_hold(steps[at].relies_on, order) }
+    }
+  }
+}
+
 pub data Solution { order: Order, steps: List<Step>, rounds: Int }
+
+// Nothing is guessed: each step is valid, and together they leave just one order open.
+pub spec fn Solution.is_reasoned(self) -> Bool {
+  (every step in @steps { step.is_valid() and 1 <= step.round <= @rounds })
+    and build_on_each_other(@steps)
+    and every order: Order {
+      if has_everyone_once(order) and agrees_before(@rounds + 1, @steps, order) { order == @order }
+    }
+}
 
 // A translator, and a phrase that they'd change if it reached them.
 pub data Change { seat: Seat, reached: Phrase }
@@ -188,6 +224,11 @@ pub spec fn Clue.is_on(self, given: Puzzle) -> Bool {
   }
 }
 
+// Each step takes one remembered phrase of this page, and says what's true of it.
+pub spec fn Solution.uses_only(self, given: Puzzle) -> Bool {
+  every step in @steps { step.clue.is_on(given) and step.clue.is_true_of(given.cards) }
+}
+
 // Leaves out the phrases that have too many suspects to work through.
 pub fn clues_in(given: Puzzle) -> List<Clue> {
   claim every clue in result { clue.is_on(given) and clue.is_true_of(given.cards) }
@@ -216,27 +257,96 @@ type Knowledge { is_before: [[Bool; 6]; 6] = [[false; 6]; 6] }
 
 fn Knowledge.has(self, fact: Fact) -> Bool { @is_before[fact.earlier][fact.later] }
 
+spec fn Knowledge.holds_in(self, order: Order) -> Bool {
+  every earlier in 0..6 {
+    every later in 0..6 {
+      if @is_before[earlier][later] { place(order, earlier) < place(order, later) }
+    }
+  }
+}
+
 fn Knowledge.learn(edit self, fact: Fact) {
+  claim every order: Order {
+    if (old self).holds_in(order) and fact.holds_in(order) { @holds_in(order) }
+  }
+
   known = @is_before
   for first in 0..6 {
+    invariant every order: Order {
+      if (old self).holds_in(order) and fact.holds_in(order) { @holds_in(order) }
+    }
+
     if first != fact.earlier and not known[first][fact.earlier] { continue }
     for last in 0..6 {
+      invariant every order: Order {
+        if (old self).holds_in(order) and fact.holds_in(order) { @holds_in(order) }
+      }
+
       if last == fact.later or known[fact.later][last] { @is_before[first][last] = true }
     }
   }
 }
 
+// Learns what all of these ways agree on, and returns the facts that are new. Returns none if there
+// are no ways, or they go against what's known.
+fn Knowledge.learn_from(edit self, ways: [List<Seat>]) -> List<Fact>? {
+  claim if result is some(learned) {
+    every order: Order {
+      (if any way in ways { keeps_to(order, way) } { all_hold(learned, order) })
+        and (if (old self).holds_in(order) and all_hold(learned, order) { @holds_in(order) })
+    }
+  }
+
+  var learned = List<Fact>()
+  for fact in facts_in(try ways.first()) {
+    invariant every order: Order {
+      if any way in ways { keeps_to(order, way) } { all_hold(learned, order) }
+    }
+
+    invariant every order: Order {
+      if (old self).holds_in(order) and all_hold(learned, order) { @holds_in(order) }
+    }
+
+    if @has(fact) or not ways.all(way => facts_in(way).has(fact)) { continue }
+    if @has(fact.opposite()) { return none }
+    @learn(fact)
+    learned.push(fact)
+  }
+
+  learned
+}
+
 // Returns a known fact that rules this way out.
 fn Knowledge.objection(self, way: [Seat]) -> Fact? {
+  claim if result is some(fact) {
+    @has(fact) and every order: Order { not (keeps_to(order, way) and fact.holds_in(order)) }
+  }
+
   facts_in(way).map(fact => fact.opposite()).first_where(fact => @has(fact))
 }
 
 // Returns the order, if every pair of translators is settled one way.
 fn Knowledge.order(self) -> Order? {
+  claim if result is some(found) {
+    every other: Order {
+      if has_everyone_once(other) and @holds_in(other) { other == found }
+    }
+  }
+
   var order: Order = [0; 6]
   for position in 0..6 {
+    invariant every done in 0..position {
+      @is_before[order[done]].count(is_later => is_later) == 5 - done
+    }
+
     order[position] =
       try @is_before.find_where(row => row.count(is_later => is_later) == 5 - position)
+  }
+
+  prove every other: Order {
+    if has_everyone_once(other) and @holds_in(other) { other == order }
+  } by {
+    counts_settle_the_order(self, order, other)
   }
 
   order
@@ -246,6 +356,10 @@ fn Fact.opposite(self) -> Fact { Fact { earlier: @later, later: @earlier } }
 
 // Neighbors come first, since the other facts follow from them.
 fn facts_in(way: [Seat]) -> List<Fact> {
+  claim every order: Order {
+    if keeps_to(order, way) { all_hold(result, order) }
+  }
+
   var facts = List<Fact>()
   for gap in 1..way.size {
     for at in gap..way.size { facts.push(Fact { earlier: way[at - gap], later: way[at] }) }
@@ -256,26 +370,61 @@ fn facts_in(way: [Seat]) -> List<Fact> {
 
 // Returns none if the clues run out before the order is known.
 pub fn solve(clues: [Clue]) -> Solution? {
+  claim if result is some(solution) {
+    solution.is_reasoned() and every step in solution.steps { clues.has(step.clue) }
+  }
+
   var known = Knowledge {}, steps = List<Step>(), round = 0
   loop {
+    invariant round >= 0
+    invariant every step in steps {
+      step.is_valid() and 1 <= step.round <= round and clues.has(step.clue)
+    }
+
+    invariant build_on_each_other(steps)
+    invariant every order: Order {
+      if agrees_before(round + 1, steps, order) { known.holds_in(order) }
+    }
+
     if known.order() is some(order) { return Solution { order, steps, rounds: round } }
     round += 1
     earlier_rounds = known
     for clue in clues {
-      left = clue.ways.filter(way => earlier_rounds.objection(way) is none)
-      var learned = List<Fact>()
-      for fact in facts_in(try left.first()) {
-        if known.has(fact) or not left.all(way => facts_in(way).has(fact)) { continue }
-        if known.has(fact.opposite()) { return none }
-        known.learn(fact)
-        learned.push(fact)
+      invariant every step in steps {
+        step.is_valid() and 1 <= step.round <= round and clues.has(step.clue)
       }
 
+      invariant build_on_each_other(steps)
+      invariant every order: Order {
+        if agrees_before(round + 1, steps, order) { known.holds_in(order) }
+      }
+
+      invariant every order: Order {
+        if agrees_before(round, steps, order) { earlier_rounds.holds_in(order) }
+      }
+
+      left = clue.ways.filter(way => earlier_rounds.objection(way) is none)
+      learned = try known.learn_from(left)
       if learned.is_empty() { continue }
       relies_on = Set.of(clue.ways.filter_map(way => earlier_rounds.objection(way))).keys()
       steps.push(Step { round, clue, relies_on, learned })
     }
 
     if known == earlier_rounds { return none }
+  }
+}
+
+// The pencil is never wrong. Whatever it learns holds in every order that fits the page, so if it
+// gets to an order, no other one fits.
+pub proof fn learns_only_the_truth(given: Puzzle, solution: Solution, order: Order) {
+  require solution.is_reasoned(), solution.uses_only(given)
+  claim if has_everyone_once(order) and given.fits(order) {
+    order == solution.order and every step in solution.steps { all_hold(step.learned, order) }
+  } by {
+    prove every step in solution.steps { step.clue.allows(order) } by {
+      clues_allow_what_fits(given, step.clue, order)
+    }
+
+    valid_steps_hold(solution.steps, solution.steps.size, order)
   }
 }

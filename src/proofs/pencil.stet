@@ -58,3 +58,29 @@ proof fn suspects_decide(
   prove every seat: Seat { order.has(seat) }
   prove keeps_to(order, order)
 }
+
+// Only the first translator can be before five others, then only the second before four, and so on.
+proof fn counts_settle_the_order(known: Knowledge, found: Order, order: Order) {
+  require has_everyone_once(order), known.holds_in(order)
+  require every at in 0..6 {
+    known.is_before[found[at]].count(is_later => is_later) == 5 - at
+  }
+
+  claim order == found
+
+  prove every at in 0..6 { place(order, order[at]) == at }
+  prove every seat: Seat { order.has(seat) }
+  prove every at in 0..6 { place(order, found[at]) <= at }
+}
+
+// Each step holds in an order that the clues allow, because those above it do.
+proof fn valid_steps_hold(steps: [Step], count: Int, order: Order) {
+  require 0 <= count <= steps.size, build_on_each_other(steps)
+  require every step in steps { step.is_valid() and step.clue.allows(order) }
+  claim every at in 0..count { all_hold(steps[at].learned, order) }
+
+  if count > 0 {
+    valid_steps_hold(steps, count - 1, order)
+    prove agrees_before(steps[count - 1].round, steps[..count - 1], order)
+  }
+}
