@@ -43,14 +43,14 @@ pub fn make(number: Number, grade: Grade) -> Edition {
   Edition { number, grade, recipe: draft.recipe, puzzle: draft.puzzle, solution: draft.solution }
 }
 
-fn is_sound(draft: Draft, grade: Grade) -> Bool {
+pub fn is_sound(draft: Draft, grade: Grade) -> Bool {
   draft.puzzle.has_only_order(draft.solution.order)
     and is_garbling_of(draft.puzzle, draft.solution.order, draft.recipe)
     and pencil.solve(pencil.clues_in(draft.puzzle)) == draft.solution
     and draft.solution.rounds == grade.rounds
 }
 
-fn is_garbling_of(given: Puzzle, order: Order, recipe: Recipe) -> Bool {
+pub fn is_garbling_of(given: Puzzle, order: Order, recipe: Recipe) -> Bool {
   original = recipe.lines()
   given.entries.size == original.size and every at in 0..original.size {
     given.entries[at].printed == garble_line(given.cards, order, original[at])

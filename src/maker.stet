@@ -1,11 +1,14 @@
 // Proposes puzzles of the grade that was asked for.
 import random
 import ./cookbook { Recipe }
+import ./edition { is_sound }
 import ./lines { Line }
 import ./pencil { Solution }
-import ./puzzle { Card, Cards, Entry, Order, Puzzle, garble_line }
+import ./puzzle { Card, Cards, Entry, Order, Puzzle, garble_line, has_everyone_once }
 import ./translators { Translator }
 import ./words { Word }
+
+part proofs/maker
 
 pub table Grade | rounds: Int {
   easy          | 1
@@ -37,6 +40,11 @@ pub const max_attempts = 1_000_000
 
 // Returns the first attempt that works, or none if they all fail.
 pub fn search(recipe: Recipe, grade: Grade, attempts: Int, edit rng: random.Rng) -> Draft? {
+  // The check never has to refuse a proposal.
+  claim if result is some(draft) {
+    if is_sound(draft, grade) returns passes { passes }
+  }
+
   for _ in 0..attempts {
     if attempt(recipe, grade, edit rng) is some(draft) { return draft }
   }
@@ -46,6 +54,10 @@ pub fn search(recipe: Recipe, grade: Grade, attempts: Int, edit rng: random.Rng)
 
 // Tries one random set of cards in every order, with every choice of lines to remember.
 fn attempt(recipe: Recipe, grade: Grade, edit rng: random.Rng) -> Draft? {
+  claim if result is some(draft) {
+    if is_sound(draft, grade) returns passes { passes }
+  }
+
   original = recipe.lines()
   cards = deal(original, edit rng)
   if not cards.all(card => 1 <= card.failing.size() <= max_card_entries) { return none }
@@ -84,7 +96,26 @@ fn attempt(recipe: Recipe, grade: Grade, edit rng: random.Rng) -> Draft? {
       solution =
         pencil.solve(all_clues.filter(clue => memory.has(clue.line_number - 1))) else continue
       if solution.rounds == grade.rounds and solution.steps.size <= max_steps {
-        return Draft { recipe, puzzle: remembering(memory, cards, original, printed), solution }
+        given = remembering(memory, cards, original, printed)
+        prove has_everyone_once(order)
+        prove every at in memory { memorable.has(at) }
+        proof pencil.forgetting_drops_clues(
+          remembering(memorable, cards, original, printed),
+          given,
+          memory,
+          original.size,
+        )
+        prove pencil.clues_above(given, original.size)
+          == all_clues.filter(clue => memory.has(clue.line_number - 1))
+        prove solution.uses_only(given)
+        prove given.is_explained_by(order)
+        proof solving_finds_the_only_order(given, order, solution)
+        prove if pencil.clues_in(given) returns clues {
+          clues == all_clues.filter(clue => memory.has(clue.line_number - 1))
+        }
+
+        prove if edition.is_garbling_of(given, order, recipe) returns yes { yes }
+        return Draft { recipe, puzzle: given, solution }
       }
     }
   }

@@ -6,8 +6,8 @@
 // rounds is the shortest chain of steps, each resting on the one before, that gets to the order.
 import ./lines { Phrase }
 import ./puzzle {
-  Cards, Order, Puzzle, Seat, are_distinct, arrangements, garble, has_everyone_once, is_arrangement,
-  turns_into,
+  Cards, Entry, Order, Puzzle, Seat, are_distinct, arrangements, garble, has_everyone_once,
+  is_arrangement, turns_into,
 }
 
 part proofs/pencil
@@ -216,8 +216,10 @@ pub spec fn Clue.is_true_of(self, cards: Cards) -> Bool {
 
 // Whether the family remembers this phrase in the clue's line, and the newspaper has that for it.
 pub spec fn Clue.is_on(self, given: Puzzle) -> Bool {
-  if not (1 <= @line_number <= given.entries.size) { return false }
-  entry = given.entries[@line_number - 1]
+  1 <= @line_number <= given.entries.size and @is_in(given.entries[@line_number - 1])
+}
+
+spec fn Clue.is_in(self, entry: Entry) -> Bool {
   remembered = entry.remembered else return false
   any at in 0..min(remembered.phrases.size, entry.printed.phrases.size) {
     remembered.phrases[at] == @original and entry.printed.phrases[at] == @printed
@@ -232,24 +234,62 @@ pub spec fn Solution.uses_only(self, given: Puzzle) -> Bool {
 // Leaves out the phrases that have too many suspects to work through.
 pub fn clues_in(given: Puzzle) -> List<Clue> {
   claim every clue in result { clue.is_on(given) and clue.is_true_of(given.cards) }
+  claim result == clues_above(given, given.entries.size)
 
   var clues = List<Clue>()
   for index, entry in given.entries {
-    remembered = entry.remembered else continue
-    for at, original in remembered.phrases {
-      clues.push(
-        clue_from(given.cards, index + 1, original, entry.printed.phrases[at]) else continue
-      )
-    }
+    invariant every clue in clues { clue.is_on(given) and clue.is_true_of(given.cards) }
+    invariant clues == clues_above(given, index)
+
+    clues += clues_in_line(given.cards, index + 1, entry)
   }
 
   clues
 }
 
+fn clues_in_line(cards: Cards, line_number: Int, entry: Entry) -> List<Clue> {
+  claim every clue in result {
+    clue.line_number == line_number and clue.is_in(entry) and clue.is_true_of(cards)
+  }
+
+  remembered = entry.remembered else return []
+  var clues = List<Clue>()
+  for at, original in remembered.phrases {
+    clues.push(clue_from(cards, line_number, original, entry.printed.phrases[at]) else continue)
+  }
+
+  clues
+}
+
+// The clues in the first `count` lines.
+pub spec fn clues_above(given: Puzzle, count: Int) -> [Clue] {
+  if not (1 <= count <= given.entries.size) { return [] }
+  entry = given.entries[count - 1]
+  above = clues_above(given, count - 1)
+  if entry.remembered is none or not (clues_in_line(given.cards, count, entry) returns _) {
+    return above
+  }
+
+  above + clues_in_line(given.cards, count, entry)
+}
+
+// Forgetting some lines takes away just their clues, so the search needn't work out the rest again.
+pub proof fn forgetting_drops_clues(full: Puzzle, fewer: Puzzle, kept: [Int], count: Int) {
+  require fewer.cards == full.cards, fewer.entries.size == full.entries.size
+  require every at, entry in fewer.entries {
+    if kept.has(at) { entry == full.entries[at] } else { entry.remembered is none }
+  }
+
+  claim clues_above(fewer, count)
+    == clues_above(full, count).filter(clue => kept.has(clue.line_number - 1))
+
+  if 1 <= count <= full.entries.size { forgetting_drops_clues(full, fewer, kept, count - 1) }
+}
+
 // No clue rules out an order that fits the page.
 pub proof fn clues_allow_what_fits(given: Puzzle, clue: Clue, order: Order) {
   require clue.is_on(given), clue.is_true_of(given.cards)
-  claim if has_everyone_once(order) and given.fits(order) { clue.allows(order) }
+  claim if has_everyone_once(order) and given.is_explained_by(order) { clue.allows(order) }
 }
 
 // Facts, with all that follows by joining them up: A before B and B before C give A before C.
@@ -418,7 +458,7 @@ pub fn solve(clues: [Clue]) -> Solution? {
 // gets to an order, no other one fits.
 pub proof fn learns_only_the_truth(given: Puzzle, solution: Solution, order: Order) {
   require solution.is_reasoned(), solution.uses_only(given)
-  claim if has_everyone_once(order) and given.fits(order) {
+  claim if has_everyone_once(order) and given.is_explained_by(order) {
     order == solution.order and every step in solution.steps { all_hold(step.learned, order) }
   } by {
     prove every step in solution.steps { step.clue.allows(order) } by {

@@ -25,7 +25,9 @@ pub fn has_everyone_once(order: Order) -> Bool {
   }
 }
 
-pub const all_orders: List<Order> = arrangements([0, 1, 2, 3, 4, 5])
+pub type Orders = List<Order> where it.all(order => has_everyone_once(order))
+
+pub const all_orders: Orders = arrangements([0, 1, 2, 3, 4, 5])
   .map(seats => [seats[0], seats[1], seats[2], seats[3], seats[4], seats[5]])
 
 // Whether the row has each of these translators once, and nobody else.
@@ -128,8 +130,9 @@ pub fn restore(cards: Cards, route: [Seat], printed: Phrase) -> Phrase? {
 pub fn garble_line(cards: Cards, order: Order, original: Line) -> Line {
   claim result.wording == original.wording and result.phrases.size == original.phrases.size
   claim every at in 0..original.phrases.size {
-    restore(cards, order, result.phrases[at]) == original.phrases[at]
-      and turns_into(cards, order, original.phrases[at], result.phrases[at])
+    restore(cards, order, result.phrases[at]) == original.phrases[at] and every printed: Phrase {
+      turns_into(cards, order, original.phrases[at], printed) == (printed == result.phrases[at])
+    }
   }
 
   Line { ..original, phrases: original.phrases.map(phrase => garble(cards, order, phrase)) }
@@ -141,12 +144,32 @@ pub proof fn one_original(cards: Cards, order: Order, one: Line, other: Line) {
   claim garble_line(cards, order, one) != garble_line(cards, order, other)
 }
 
+// What `fits` comes to, a phrase at a time. Unlike `fits`, it has an answer where a number
+// overflows.
+pub spec fn Puzzle.is_explained_by(self, order: Order) -> Bool {
+  every entry in @entries {
+    if entry.remembered is some(original) {
+      original.wording == entry.printed.wording and every at in 0..original.phrases.size {
+        turns_into(@cards, order, original.phrases[at], entry.printed.phrases[at])
+      }
+    }
+  }
+}
+
 // Whether this order turns each remembered line into what the newspaper printed.
 pub fn Puzzle.fits(self, order: Order) -> Bool {
+  claim result == @is_explained_by(order)
+
   @entries.all(entry => match entry.remembered {
     some(original) => garble_line(@cards, order, original) == entry.printed
     none => true
   })
+}
+
+pub spec fn Puzzle.is_explained_only_by(self, answer: Order) -> Bool {
+  has_everyone_once(answer) and @is_explained_by(answer) and every other: Order {
+    if has_everyone_once(other) and @is_explained_by(other) { other == answer }
+  }
 }
 
 // Tries every order. It doesn't use all_orders, so that the proof covers the list of candidates
@@ -159,9 +182,14 @@ pub fn Puzzle.has_only_order(self, answer: Order) -> Bool {
     }
   }
 
+  // Nor does it refuse a good puzzle.
+  claim result == @is_explained_only_by(answer)
+
   for number in 0..seatings {
     invariant every other: Order {
-      if number_of(other) < number and has_everyone_once(other) and @fits(other) { other == answer }
+      if number_of(other) < number and has_everyone_once(other) and @is_explained_by(other) {
+        other == answer
+      }
     }
 
     candidate = seating(number)

@@ -1,0 +1,18 @@
+// Lemmas for the claims in maker.stet.
+part of maker
+
+// If a pencil solves a puzzle that was printed by some order, it finds that order, and no other
+// fits.
+proof fn solving_finds_the_only_order(given: Puzzle, order: Order, solution: Solution) {
+  require has_everyone_once(order), given.is_explained_by(order)
+  require solution.is_reasoned(), solution.uses_only(given)
+  claim solution.order == order
+  claim given.is_explained_only_by(order)
+
+  pencil.learns_only_the_truth(given, solution, order)
+  prove every other: Order {
+    if has_everyone_once(other) and given.is_explained_by(other) { other == order }
+  } by {
+    pencil.learns_only_the_truth(given, solution, other)
+  }
+}
