@@ -16,6 +16,7 @@ pub data Edition {
 }
 
 pub fn make(number: Number, grade: Grade) -> Edition {
+  claim terminates
   claim result.number == number and result.grade == grade
 
   // The answer's order fits what the family remembers, and no other order does.

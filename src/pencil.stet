@@ -136,6 +136,7 @@ pub fn changes_to(cards: Cards, phrase: Phrase) -> List<Change> {
 }
 
 fn add_changes(cards: Cards, waiting: Waiting, phrase: Phrase, edit changes: List<Change>) {
+  decreases waiting.count(is_waiting => is_waiting)
   claim every who: Seat {
     names(changes, who) == (names(old changes, who) or could_touch(cards, waiting, phrase, who))
   }
@@ -305,19 +306,28 @@ spec fn Knowledge.holds_in(self, order: Order) -> Bool {
   }
 }
 
+spec fn Knowledge.unknowns(self) -> Int {
+  claim result >= 0
+
+  @is_before.sum(row => row.count(is_known => not is_known))
+}
+
 fn Knowledge.learn(edit self, fact: Fact) {
+  claim self == old self or @unknowns() < (old self).unknowns()
   claim every order: Order {
     if (old self).holds_in(order) and fact.holds_in(order) { @holds_in(order) }
   }
 
   known = @is_before
   for first in 0..6 {
+    invariant self == old self or @unknowns() < (old self).unknowns()
     invariant every order: Order {
       if (old self).holds_in(order) and fact.holds_in(order) { @holds_in(order) }
     }
 
     if first != fact.earlier and not known[first][fact.earlier] { continue }
     for last in 0..6 {
+      invariant self == old self or @unknowns() < (old self).unknowns()
       invariant every order: Order {
         if (old self).holds_in(order) and fact.holds_in(order) { @holds_in(order) }
       }
@@ -330,6 +340,7 @@ fn Knowledge.learn(edit self, fact: Fact) {
 // Learns what all of these ways agree on, and returns the facts that are new. Returns none if there
 // are no ways, or they go against what's known.
 fn Knowledge.learn_from(edit self, ways: [List<Seat>]) -> List<Fact>? {
+  claim self == old self or @unknowns() < (old self).unknowns()
   claim if result is some(learned) {
     every order: Order {
       (if any way in ways { keeps_to(order, way) } { all_hold(learned, order) })
@@ -339,6 +350,7 @@ fn Knowledge.learn_from(edit self, ways: [List<Seat>]) -> List<Fact>? {
 
   var learned = List<Fact>()
   for fact in facts_in(try ways.first()) {
+    invariant self == old self or @unknowns() < (old self).unknowns()
     invariant every order: Order {
       if any way in ways { keeps_to(order, way) } { all_hold(learned, order) }
     }
@@ -410,12 +422,14 @@ fn facts_in(way: [Seat]) -> List<Fact> {
 
 // Returns none if the clues run out before the order is known.
 pub fn solve(clues: [Clue]) -> Solution? {
+  claim terminates
   claim if result is some(solution) {
     solution.is_reasoned() and every step in solution.steps { clues.has(step.clue) }
   }
 
   var known = Knowledge {}, steps = List<Step>(), round = 0
   loop {
+    decreases known.unknowns()
     invariant round >= 0
     invariant every step in steps {
       step.is_valid() and 1 <= step.round <= round and clues.has(step.clue)
@@ -430,6 +444,7 @@ pub fn solve(clues: [Clue]) -> Solution? {
     round += 1
     earlier_rounds = known
     for clue in clues {
+      invariant known == earlier_rounds or known.unknowns() < earlier_rounds.unknowns()
       invariant every step in steps {
         step.is_valid() and 1 <= step.round <= round and clues.has(step.clue)
       }
