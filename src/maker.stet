@@ -1,7 +1,7 @@
 // Proposes puzzles of the grade that was asked for.
 import random
 import ./cookbook { Recipe }
-import ./edition { is_sound }
+import ./edition { is_garbling_of, is_sound }
 import ./lines { Line }
 import ./pencil { Solution }
 import ./puzzle { Card, Cards, Entry, Order, Puzzle, garble_line, has_everyone_once }
@@ -97,7 +97,8 @@ fn attempt(recipe: Recipe, grade: Grade, edit rng: random.Rng) -> Draft? {
         pencil.solve(all_clues.filter(clue => memory.has(clue.line_number - 1))) else continue
       if solution.rounds == grade.rounds and solution.steps.size <= max_steps {
         given = remembering(memory, cards, original, printed)
-        prove has_everyone_once(order)
+
+        // The clues that were just solved are the ones on this page.
         prove every at in memory { memorable.has(at) }
         proof pencil.forgetting_drops_clues(
           remembering(memorable, cards, original, printed),
@@ -107,14 +108,16 @@ fn attempt(recipe: Recipe, grade: Grade, edit rng: random.Rng) -> Draft? {
         )
         prove pencil.clues_above(given, original.size)
           == all_clues.filter(clue => memory.has(clue.line_number - 1))
-        prove solution.uses_only(given)
-        prove given.is_explained_by(order)
-        proof solving_finds_the_only_order(given, order, solution)
         prove if pencil.clues_in(given) returns clues {
           clues == all_clues.filter(clue => memory.has(clue.line_number - 1))
         }
 
-        prove if edition.is_garbling_of(given, order, recipe) returns yes { yes }
+        // This order printed the page, so the pencil has found it, and no other fits.
+        prove has_everyone_once(order)
+        prove solution.uses_only(given)
+        prove given.is_explained_by(order)
+        proof solving_finds_the_only_order(given, order, solution)
+        prove if is_garbling_of(given, order, recipe) returns passes { passes }
         return Draft { recipe, puzzle: given, solution }
       }
     }

@@ -238,12 +238,7 @@ pub fn clues_in(given: Puzzle) -> List<Clue> {
   claim result == clues_above(given, given.entries.size)
 
   var clues = List<Clue>()
-  for index, entry in given.entries {
-    invariant every clue in clues { clue.is_on(given) and clue.is_true_of(given.cards) }
-    invariant clues == clues_above(given, index)
-
-    clues += clues_in_line(given.cards, index + 1, entry)
-  }
+  for index, entry in given.entries { clues += clues_in_line(given.cards, index + 1, entry) }
 
   clues
 }
@@ -321,17 +316,9 @@ fn Knowledge.learn(edit self, fact: Fact) {
   known = @is_before
   for first in 0..6 {
     invariant self == old self or @unknowns() < (old self).unknowns()
-    invariant every order: Order {
-      if (old self).holds_in(order) and fact.holds_in(order) { @holds_in(order) }
-    }
 
     if first != fact.earlier and not known[first][fact.earlier] { continue }
     for last in 0..6 {
-      invariant self == old self or @unknowns() < (old self).unknowns()
-      invariant every order: Order {
-        if (old self).holds_in(order) and fact.holds_in(order) { @holds_in(order) }
-      }
-
       if last == fact.later or known[fact.later][last] { @is_before[first][last] = true }
     }
   }
@@ -350,15 +337,6 @@ fn Knowledge.learn_from(edit self, ways: [List<Seat>]) -> List<Fact>? {
 
   var learned = List<Fact>()
   for fact in facts_in(try ways.first()) {
-    invariant self == old self or @unknowns() < (old self).unknowns()
-    invariant every order: Order {
-      if any way in ways { keeps_to(order, way) } { all_hold(learned, order) }
-    }
-
-    invariant every order: Order {
-      if (old self).holds_in(order) and all_hold(learned, order) { @holds_in(order) }
-    }
-
     if @has(fact) or not ways.all(way => facts_in(way).has(fact)) { continue }
     if @has(fact.opposite()) { return none }
     @learn(fact)
@@ -387,10 +365,6 @@ fn Knowledge.order(self) -> Order? {
 
   var order: Order = [0; 6]
   for position in 0..6 {
-    invariant every done in 0..position {
-      @is_before[order[done]].count(is_later => is_later) == 5 - done
-    }
-
     order[position] =
       try @is_before.find_where(row => row.count(is_later => is_later) == 5 - position)
   }
@@ -476,10 +450,6 @@ pub proof fn learns_only_the_truth(given: Puzzle, solution: Solution, order: Ord
   claim if has_everyone_once(order) and given.is_explained_by(order) {
     order == solution.order and every step in solution.steps { all_hold(step.learned, order) }
   } by {
-    prove every step in solution.steps { step.clue.allows(order) } by {
-      clues_allow_what_fits(given, step.clue, order)
-    }
-
     valid_steps_hold(solution.steps, solution.steps.size, order)
   }
 }

@@ -43,33 +43,23 @@ pub fn arrangements(seats: [Seat]) -> List<List<Seat>> {
 
   claim every row in result { is_arrangement(row, seats) }
 
-  if seats.is_empty() {
-    prove every row: List<Seat> {
-      if row.size > 0 { row.has(row[0]) }
-    }
-
-    return [[]]
-  }
+  if seats.is_empty() { return [[]] }
 
   var rows = List<List<Seat>>()
   for at, first in seats {
-    invariant every row in rows { is_arrangement(row, seats) }
     invariant every row: List<Seat> {
       if is_arrangement(row, seats) and row.size > 0 and seats[..at].has(row[0]) { rows.has(row) }
     }
 
     others = seats.filter(seat => seat != first)
     endings = arrangements(others)
-    spec before = rows
     for done, rest in endings {
       invariant every row in rows { is_arrangement(row, seats) }
-      invariant every row in before { rows.has(row) }
       invariant every ending in endings[..done] { rows.has([first] + ending) }
 
       var row: List<Seat> = [first]
       row.extend(rest)
       proof first_and_rest(row, seats)
-      prove row[1..] == rest
       rows.push(row)
     }
 
@@ -78,12 +68,7 @@ pub fn arrangements(seats: [Seat]) -> List<List<Seat>> {
     } by {
       first_and_rest(row, seats)
       prove endings.has(row[1..])
-      prove row == [first] + row[1..]
     }
-  }
-
-  prove every row: List<Seat> {
-    if is_arrangement(row, seats) { row.has(seats[0]) and row.size > 0 and row.has(row[0]) }
   }
 
   rows

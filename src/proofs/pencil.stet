@@ -25,11 +25,6 @@ proof fn bystanders_change_nothing(
       bystanders_change_nothing(cards, waiting, route[1..], suspects, original, printed)
     } else {
       prove could_touch_from(first, cards, waiting, original, first)
-      prove every who: Seat {
-        if could_touch(cards, without(waiting, first), next, who) {
-          could_touch_from(first, cards, waiting, original, who)
-        }
-      }
 
       bystanders_change_nothing(cards, without(waiting, first), route[1..], suspects, next, printed)
     }
@@ -79,8 +74,5 @@ proof fn valid_steps_hold(steps: [Step], count: Int, order: Order) {
   require every step in steps { step.is_valid() and step.clue.allows(order) }
   claim every at in 0..count { all_hold(steps[at].learned, order) }
 
-  if count > 0 {
-    valid_steps_hold(steps, count - 1, order)
-    prove agrees_before(steps[count - 1].round, steps[..count - 1], order)
-  }
+  if count > 0 { valid_steps_hold(steps, count - 1, order) }
 }
