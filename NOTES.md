@@ -30,6 +30,9 @@
   before any letter, and a word before a longer one that starts with it.
 - The cards stand in a random order.
 - The three grades of one number are unrelated puzzles. A random number is from 1 to 99,999.
+- The search gives up after a million attempts, and the program then stops with a message and exit
+  code 101. No number is known to need that many.
+- A number too long for the space beside the geese is printed in smaller type.
 - `answer` needs both the number and the grade.
 - `save` makes its folder, and replaces sheets of the same number and grade, which it names like
   geese-482-easy-puzzle.svg and geese-482-easy-answer.svg.

@@ -22,23 +22,37 @@ default), two for `medium` and three for `hard`.
 The exit code is 2 for a wrong command line, and 1 if the output couldn't be written.
 
 ## How sure it is
-**Proved:** with the order known, walking a garbled phrase home always gives back what was written,
-and no two lines come out as the same nonsense. (This leaves out numbers so large that they'd
-overflow. The largest in a recipe is 50.)
+**Proved,** for every number and grade that gets a puzzle:
+- The answer's order fits the remembered lines, and no other order does.
+- The printed lines are her recipe, as that order garbles it. Walking a phrase home always gives back
+  what was written, and no two lines come out as the same nonsense.
+- You never have to guess. Each step of the answer takes one remembered phrase of the puzzle. Its
+  suspects are exactly those who could touch that phrase, and there are at most three. What it
+  concludes follows from that phrase and the facts that it cites, and those follow from earlier steps.
+  So each fact holds in every order that fits, and together they leave just the answer's order.
+- The chain of steps is no longer than the grade says.
 
-**Checked on every puzzle,** by a check that's proved to run before a puzzle is made:
-- The answer's order fits the remembered lines, and no other order does. It's proved that no order
-  goes untried.
-- The printed lines are her recipe, as that order garbles it.
-- The program's pencil solver gets to that order from the puzzle alone, with a chain as long as the
-  grade says.
+It's also proved that making a puzzle always comes to an end. A check of the order, the lines and the
+solution runs on every puzzle, and it's proved never to refuse what the search proposes.
+
+**Where the proofs stop.** They're about the puzzle as the program holds it, and take its idea of what
+a card does as given. They say nothing of the printed words or the sheets. Nor do they rule out that
+the program stops with a panic and no puzzle, as it would if the search ran out of attempts, a recipe
+were mistyped or a count overflowed. (The largest in a recipe is 50.)
 
 **Only tested:**
-- That the pencil solver reasons and counts correctly, and that the words printed match the puzzle
-  that was checked. A second solver reads just the text of 75 puzzles, and has to get the same order
-  and grade. The SVG sheets are compared with the puzzle's own text.
-- That the search finds a puzzle, which is tried for every recipe at every grade.
-- That the puzzle page leaves out the answer, that the type fits the page, and the pictures.
+- That no shorter chain gets to the order, and that the words printed match the puzzle that was proved.
+  A second solver reads just the text of 75 puzzles, and has to get the same order and grade.
+- That the answer is worded truly. For 75 more, that solver tries each sentence on all 720 orders: it
+  has to be true of the page and rest only on earlier ones, and together they have to give the order.
+  It also follows the note home.
+- That the search finds a puzzle. Every recipe is tried at every grade from five seeds, four of them
+  with a tenth of the attempts that it's allowed, and so are generated numbers.
+- That the saved page says what the text does, with just the marked words in bold.
+- That the type fits, by the program's own estimate of its width. Both sheets are read back at every
+  grade. So are the worst cases: the longest nonsense for each line, the most and longest steps, the
+  longest walks home and the largest number.
+- That the puzzle page leaves out the answer, that every line has nonsense in it, and the pictures.
 - That a card's sentence names no swap that the card leaves out, and that its pairs are printed by
   their spelling alone. Random cards of every translator are read back from the text and the sheet.
 - That a number keeps its puzzle. The answers to Nos. 1 to 20 are pinned at every grade.
