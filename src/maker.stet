@@ -115,7 +115,7 @@ fn attempt(recipe: Recipe, grade: Grade, edit rng: random.Rng) -> Draft? {
         // This order printed the page, so the pencil has found it, and no other fits.
         prove has_everyone_once(order)
         prove solution.uses_only(given)
-        prove given.is_explained_by(order)
+        proof garbling_explains(given, order, original)
         proof solving_finds_the_only_order(given, order, solution)
         prove if is_garbling_of(given, order, recipe) returns passes { passes }
         return Draft { recipe, puzzle: given, solution }

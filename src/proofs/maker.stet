@@ -16,3 +16,15 @@ proof fn solving_finds_the_only_order(given: Puzzle, order: Order, solution: Sol
     pencil.learns_only_the_truth(given, solution, other)
   }
 }
+
+// The order that printed a recipe explains whichever of its lines the family remembers.
+proof fn garbling_explains(given: Puzzle, order: Order, original: [Line]) {
+  require given.entries.size == original.size
+  require every at, entry in given.entries {
+    (entry.remembered is none or entry.remembered == original[at])
+      and garble_line(given.cards, order, original[at]) returns _
+      and entry.printed == garble_line(given.cards, order, original[at])
+  }
+
+  claim given.is_explained_by(order)
+}
