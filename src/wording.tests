@@ -1,11 +1,12 @@
 import random
+import ./cookbook
 import ./edition
 import ./failings { Failing, Pair }
-import ./lines { word_named }
+import ./lines { Line, word_named }
 import ./plain_text
-import ./puzzle { Puzzle }
+import ./puzzle { Entry, Puzzle }
 import ./puzzle_sheet
-import ./samples { random_card, words_on }
+import ./samples { Journey, cards_of, journeys, random_card, words_on }
 import ./translators { Translator }
 import ./words { Word }
 
@@ -32,7 +33,10 @@ data Reading { sentence: Text, pairs: List<(Text, Text)> }
 
 // Prints a page of six such cards, and reads the first one back.
 fn read_card(card: Card, medium: Medium) -> Reading {
-  given = Puzzle { cards: [card, card, card, card, card, card], entries: [] }
+  read_card_on(Puzzle { cards: [card, card, card, card, card, card], entries: [] }, card, medium)
+}
+
+fn read_card_on(given: Puzzle, card: Card, medium: Medium) -> Reading {
   page = match medium {
     :text => plain_text.puzzle_text(given, 1, :easy)
     :sheet => words_on(puzzle_sheet.draw(given, 1, :easy))
@@ -68,6 +72,88 @@ test "two words of a kind that a card's sentence names together are a pair on th
           expect reading.pairs.has((one.text(), other.text()))
             or reading.pairs.has((other.text(), one.text()))
         }
+      }
+    }
+  }
+}
+
+// Everything that could have a number, as a solver would class it. This isn't taken from the
+// translators' lists, since it's there to show what they leave out.
+const classes: List<(Text, Text)> = [
+  (
+    "hollow",
+    """
+      bagpipe banjo barrel bell boat boot bowl bucket castanet chalice crown cup drum flagon flute
+      goblet hat mitten pan piccolo pot slipper sock thimble yacht
+      """,
+  ),
+  (
+    "wings",
+    """
+      albatross angel bat beetle butterfly canary duck eagle finch goose gull hawk hen linnet moth owl
+      parrot peacock pelican penguin pigeon rooster swan wren
+      """,
+  ),
+  ("legs", "bear bull donkey goat horse kitten lion moose pig pup unicorn wolf"),
+  (
+    "none of those",
+    """
+      apple button cannonball carrot century cymbal door egg gong hour imp inch instant league lemon
+      mile minute moon needle oar onion opera pear pearl plate plum porpoise porthole potato spoon sun
+      towel truck wall walnut waltz wig
+      """,
+  ),
+]
+
+// Whether a solver would take this sentence to cover the word, whatever the card goes on to list.
+fn sweeps_up(said: Str, word: Word) -> Bool {
+  (class, _) = classes.first_where(((_, members)) => members.words().has(word.name))
+    else panic("a word that can have a number isn't in classes")
+  (said.contains("anything") or said.contains("whatever")) and said.contains(class)
+}
+
+// Cards that take the phrase on its journey, and leave the sixth seat for one more.
+fn cards_for(start: Phrase, journey: Journey, last: Card) -> Cards {
+  var cards = cards_of(["", "", "", "", "", ""]), phrase = start
+  for seat, translator in journey.hands {
+    failing = translator.failing().limited_to(word => word == phrase.word)
+    phrase = failing.apply(phrase)
+    cards[seat] = Card { translator, failing }
+  }
+
+  cards[5] = last
+  cards
+}
+
+// Unlike a swap, a miscount can be worked out from its sentence alone, so a solver may never look
+// at the list.
+test "whoever is said to miscount anything of a class miscounts all of it that could reach them" {
+  set_time_limit(120s)
+  (translator, medium) = (each(Translator.all), each(Medium.all))
+  if translator.failing() is :swaps(_) { return }
+  phrases = cookbook.recipes.flat_map(recipe => recipe.lines()).flat_map(line => line.phrases)
+  for start in Set.of(phrases.filter(phrase => phrase.count is not none)) {
+    original = Line { wording: ["", "."], phrases: [start] }
+    for journey in journeys(start) {
+      if journey.hands.size == 6 or journey.hands.has(translator) { continue }
+      failing = translator.failing().limited_to(word => word == journey.end.word)
+      card = Card { translator, failing }
+      cards = cards_for(start, journey, card)
+      is_miscounted = failing.apply(journey.end) != journey.end
+
+      // The solver meets the word on the way home, or by trying a remembered line in a wrong order.
+      for entry in [
+        Entry {
+          printed: puzzle.garble_line(cards, [0, 1, 2, 3, 4, 5], original),
+          remembered: none,
+        },
+        Entry {
+          printed: puzzle.garble_line(cards, [5, 4, 3, 2, 1, 0], original),
+          remembered: original,
+        },
+      ] {
+        said = read_card_on(Puzzle { cards, entries: [entry] }, card, medium).sentence
+        expect is_miscounted or not sweeps_up(said, journey.end.word)
       }
     }
   }
