@@ -11,6 +11,8 @@
 8. If a card's sentence says that one named word is confused with another, the card lists that swap.
 9. The side that a word stands on, and a pair's place on its card, tell me nothing but how the words
    are spelled.
+10. If a card's sentence says that anything of some class is miscounted, the card leaves out no word
+    of that class that could reach it with a number.
 
 ## Other rules
 - Every confusion runs both ways: whoever turns an egg into a goose also turns a goose into an egg.
@@ -25,6 +27,8 @@
   truth for its puzzle, though the same translator may have other words in another.
 - Agnes's sentence is "Confuses eggs with buttons, and the kitchen with the sewing room." if her card
   lists that swap, and otherwise "Confuses the kitchen with the sewing room."
+- Lotte's sentence ends "anything hollow", unless a bagpipe, banjo, castanet, crown or piccolo could
+  come up with a number. She leaves those alone, so then it ends "just these hollow things".
 - A pair has its alphabetically earlier side on the left, and a card's pairs go by their left sides.
   Sides are compared as printed, letter by letter, with "a", "an" and "the" included. A space comes
   before any letter, and a word before a longer one that starts with it.

@@ -27,7 +27,7 @@ pub fn puzzle_text(given: Puzzle, number: Number, grade: Grade) -> Text {
   for card in given.cards {
     who = card.translator
     out.add("{who.initial()}: {who.full_name}, who writes {who.language}\n")
-    out.add("   {wording.sentence(card)}\n")
+    out.add("   {wording.sentence(given, card)}\n")
     for row in wording.entries(card).chunks(3) {
       out.add("     {row.map(entry => entry.pad_end(23)).join("  ").trim_end()}\n")
     }

@@ -391,12 +391,13 @@ test "Agnes speaks of eggs and buttons only when her card swaps them" {
   expect page.contains("A: Agnes Ploom, who writes Hemmish\n   {sentence}\n")
 }
 
-test "Lotte doesn't speak of anything hollow when a piccolo or a bagpipe gets past her" {
+test "Lotte doesn't speak of anything hollow when a piccolo or a bagpipe could get past her" {
   (number, grade, sentence) = each(
     (67, Grade.easy, "Adds one, for luck, to the number of just these hollow things."),
     (131, Grade.easy, "Adds one, for luck, to the number of just these hollow things."),
     (859, Grade.medium, "Adds one, for luck, to the number of just these hollow things."),
-    (9, Grade.easy, "Adds one, for luck, to the number of anything hollow."),
+    (9, Grade.easy, "Adds one, for luck, to the number of just these hollow things."),
+    (17, Grade.easy, "Adds one, for luck, to the number of anything hollow."),
   )
   page = puzzle_text(edition.make(number, grade).puzzle, number, grade)
   expect page.contains("L: Lotte Moor, who writes Extravian\n   {sentence}\n")

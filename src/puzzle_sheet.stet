@@ -21,9 +21,8 @@ pub fn draw(given: Puzzle, number: Number, grade: Grade) -> Text {
   body.push(paper.paragraph(left, edit y, right - left, Style { size: 31, is_italic: true }, rules))
 
   for seat, card in given.cards {
-    body.push(
-      draw_card(left + seat % 2 * (column + gutter), 490 + seat / 2 * (card_height + 20), card)
-    )
+    (across, down) = (left + seat % 2 * (column + gutter), 490 + seat / 2 * (card_height + 20))
+    body.push(draw_card(across, down, card, wording.sentence(given, card)))
   }
 
   body.push(order_boxes(1452))
@@ -35,7 +34,7 @@ pub fn draw(given: Puzzle, number: Number, grade: Grade) -> Text {
   paper.sheet(wording.title, wording.label(number, grade), wording.promise(grade), body)
 }
 
-fn draw_card(x: Int, y: Int, card: Card) -> Html {
+fn draw_card(x: Int, y: Int, card: Card, sentence: Str) -> Html {
   who = card.translator
   var parts: List<Html> = [
     paper.box(x, y, column, card_height),
@@ -48,7 +47,7 @@ fn draw_card(x: Int, y: Int, card: Card) -> Html {
     ),
     paper.text(x + 110, y + 53, Style { size: 39, is_bold: true }, who.full_name),
     paper.text(x + column - 24, y + 51, Style { size: 28, align: :end }, "writes {who.language}"),
-    paper.text(x + 110, y + 92, Style { size: 28, is_italic: true }, wording.sentence(card)),
+    paper.text(x + 110, y + 92, Style { size: 28, is_italic: true }, sentence),
     paper.rule(x + 24, x + column - 24, y + 112, 1),
   ]
 

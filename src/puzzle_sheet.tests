@@ -14,7 +14,7 @@ test "the sheet has every card entry and line, and nothing of the answer" {
     listed = wording.entries(card).join("\n")
     who = card.translator
     expect said.contains(
-      "{who.full_name}\nwrites {who.language}\n{wording.sentence(card)}\n{listed}\n"
+      "{who.full_name}\nwrites {who.language}\n{wording.sentence(made.puzzle, card)}\n{listed}\n"
     )
   }
 
@@ -98,7 +98,9 @@ test "every line of every recipe fits two rows, however long its nonsense is" {
 test "each translator's name, language and sentence stay on their card" {
   translator = each(Translator.all)
   card = Card { translator, failing: translator.failing().limited_to(word => word == :egg) }
-  rows = rows_on(draw_card(left, 490, card).xml())
+  entry = Entry { printed: lines.line(each("[1 egg].", "[1 piccolo].")), remembered: none }
+  given = Puzzle { cards: [card, card, card, card, card, card], entries: [entry] }
+  rows = rows_on(draw_card(left, 490, card, wording.sentence(given, card)).xml())
   expect misfits(rows).is_empty() and rows.all(row => row.extent().right < left + column)
 }
 

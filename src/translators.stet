@@ -30,6 +30,10 @@ pub fn Translator.is_sweeping(self) -> Bool {
   self is :bertil | :cosima | :hollis | :kasimir | :lotte | :milo
 }
 
+// Hollow things that can have a number, but aren't on Lotte's list. Adding them to it would
+// renumber the puzzles, so her card has another sentence where one could come up.
+pub const overlooked_by_lotte: List<Word> = listed("bagpipe banjo castanet crown piccolo")
+
 // The lists share words on purpose. Two translators' order only shows if they can touch one phrase,
 // and the harder grades need nonsense words that are on three lists or more.
 fn read_failing(translator: Translator) -> Failing {

@@ -4,7 +4,9 @@ import ./failings { Pair }
 import ./lines { Phrase }
 import ./maker { Grade }
 import ./pencil { Fact, Step }
-import ./puzzle { Card, Cards, Seat }
+import ./puzzle { Card, Cards, Puzzle, Seat }
+import ./translators { overlooked_by_lotte }
+import ./words { Word }
 
 pub const title = "Fold In Two Geese"
 
@@ -30,13 +32,33 @@ pub table promise(grade: Grade) -> Str {
   :hard   => "Three deductions have to build on each other."
 }
 
-// The sentence on a card. It names a swap only if the card lists it.
-pub fn sentence(card: Card) -> Text {
+// The sentence on one of this puzzle's cards. It promises no change that the card leaves out.
+pub fn sentence(given: Puzzle, card: Card) -> Text {
   if card.translator is :agnes and card.failing.apply(Phrase { word: :egg }).word is :button {
     return "Confuses eggs with buttons, and the kitchen with the sewing room."
   }
 
+  if card.translator is :lotte and counted_words(given).any(word => overlooked_by_lotte.has(word)) {
+    return "Adds one, for luck, to the number of just these hollow things."
+  }
+
   card.translator.habit
+}
+
+// The words that a solver could meet with a number, in any order of the cards.
+fn counted_words(given: Puzzle) -> List<Word> {
+  shown =
+    given.entries.map(entry => entry.printed) + given.entries.filter_map(entry => entry.remembered)
+  var found = List<Word>()
+  for phrase in shown.flat_map(line => line.phrases) {
+    if phrase.count is none { continue }
+    found.push(phrase.word)
+    for change in pencil.changes_to(given.cards, phrase) {
+      found.push(given.cards[change.seat].failing.apply(change.reached).word)
+    }
+  }
+
+  found
 }
 
 // A pair's words in alphabetical order. As the pair holds them, the left one tends to be nearer to
