@@ -1,5 +1,5 @@
 // These tests run the real main on a simulated machine.
-import server/scenarios { CommandResult, read_file, run_command, write_file }
+import server/scenarios { CommandResult, read_file, run_command, start_command, write_file }
 
 fn with_tool(scene: fn()) { scenarios.run(main, autostart: false, scene) }
 
@@ -41,6 +41,16 @@ test "save makes the folder and writes the sheets" with scenarios {
     expect read_file("sheets/new/geese-5-easy-puzzle.svg")
       == puzzle_sheet.draw(made.puzzle, 5, :easy)
     expect read_file("sheets/new/geese-5-easy-answer.svg") == answer_sheet.draw(made)
+  })
+}
+
+test "both sheets are saved even if nobody reads the report" with scenarios {
+  with_tool(() => {
+    saving = start_command("save sheets -n 5", has_piped_output: true)
+    saving.close_output()
+    expect saving.wait_for_exit(10s) == 1
+    expect read_file("sheets/geese-5-easy-puzzle.svg") is not none
+    expect read_file("sheets/geese-5-easy-answer.svg") is not none
   })
 }
 
