@@ -45,6 +45,9 @@ fn save_sheet(folder: Path, made: Edition, kind: Str, svg: Str) {
 }
 
 fn run(command: Command) {
+  // Printing can fail, and that mustn't cost anyone a sheet.
+  claim before io.save(_, _) { io.write_stdout never called }
+
   match command {
     :save(folder, wanted) => save_sheets(folder.path(), wanted.make())
     :puzzle(wanted) => {
