@@ -39,6 +39,6 @@
 - A number too long for the space beside the geese is printed in smaller type.
 - `answer` needs both the number and the grade.
 - `save` makes its folder, and replaces sheets of the same number and grade, which it names like
-  geese-482-easy-puzzle.svg and geese-482-easy-answer.svg.
+  geese-482-easy-puzzle.svg and geese-482-easy-answer.svg. It prints their names once both are saved.
 - A change to the recipes, the translators' words or the search renumbers the puzzles, and so breaks
   rule 7 for sheets that are already printed.

@@ -33,15 +33,15 @@ fn Wanted.make(self) -> Edition {
 }
 
 fn save_sheets(folder: Path, made: Edition) {
+  (puzzle_name, answer_name) = (sheet_name(made, "puzzle"), sheet_name(made, "answer"))
   io.make_folders(folder)
-  save_sheet(folder, made, "puzzle", puzzle_sheet.draw(made.puzzle, made.number, made.grade))
-  save_sheet(folder, made, "answer", answer_sheet.draw(made))
+  io.save("{folder}/{puzzle_name}", puzzle_sheet.draw(made.puzzle, made.number, made.grade))
+  io.save("{folder}/{answer_name}", answer_sheet.draw(made))
+  io.write_stdout("Saved {puzzle_name}\nSaved {answer_name}\n")
 }
 
-fn save_sheet(folder: Path, made: Edition, kind: Str, svg: Str) {
-  name = "geese-{made.number}-{made.grade.name}-{kind}.svg"
-  io.save("{folder}/{name}", svg)
-  io.write_stdout("Saved {name}\n")
+fn sheet_name(made: Edition, kind: Str) -> Text {
+  "geese-{made.number}-{made.grade.name}-{kind}.svg"
 }
 
 fn run(command: Command) {

@@ -54,6 +54,16 @@ test "both sheets are saved even if nobody reads the report" with scenarios {
   })
 }
 
+test "an answer sheet that can't be saved is named, and nothing is reported as saved"
+    with scenarios {
+  with_tool(() => {
+    write_file("sheets/geese-5-easy-answer.svg/in-the-way", "")
+    refusal = run_command("save sheets -n 5")
+    expect refusal.exit_code == 1 and refusal.stdout == ""
+    expect refusal.stderr.contains("geese-5-easy-answer.svg")
+  })
+}
+
 test "a folder that can't be made is reported" with scenarios {
   with_tool(() => {
     write_file("taken", "a file")
