@@ -22,6 +22,14 @@ test "the sheet has the dish in dots, the note, the order, the recipe and every 
   }
 }
 
+test "the picture is of the recipe's own dish" {
+  set_time_limit(120s)
+  var made = edition.make(1, :easy)
+  made.recipe.dish = each(cookbook.Dish.all)
+  picture = still_life.picture_of(made.recipe.dish, 230, 125)
+  expect draw(made).contains(halftone.print(picture, left, 255, right - left, 1000).xml())
+}
+
 test "the reasoning ends above the bottom margin" {
   set_time_limit(120s)
   expect reasoning(edition.make(each(1..=20), each(Grade.all))).1 <= paper.height - 50
