@@ -1,5 +1,20 @@
 # Notes
 
+## Open questions
+The counts are from Nos. 1 to 1,000, at all three grades.
+- **Should the note always need the order?** In 13% of puzzles it can be read without it, which
+  strains rule 6. In No. 13, easy, a remembered line shows that "velvet" was "dough", and the other
+  words are one card from home. In No. 2, medium, you can follow the only unused card that has each
+  word until none does. The search could refuse such puzzles, but that breaks rule 7, unless they get
+  a new series of numbers. For now they stay.
+- **May a remembered line name the dish's main ingredient?** In 55% one does, as in "Slice six plums
+  over the top." Rule 6 is taken to hide only the dish's title. Hiding more would also renumber them.
+- **Should the page say that a card's list is the whole truth?** It says "only as the cards say", but
+  Bertil, who turns "anything round" into a bird, leaves a bowl alone, and Kasimir leaves a goose.
+  "Only as the cards list" would settle it, and change no answer. The owner's wording stays for now.
+- **Should the recipes give an oven's heat and a spoon's size?** They give neither, so rule 5 relies
+  on the cook. Adding them would change the lines of sheets that are already printed.
+
 ## What must always hold
 1. Exactly one order of the six translators fits the lines that the family remembers.
 2. With that order, each printed line has exactly one original, and it's what Grandmother wrote.

@@ -33,7 +33,8 @@ The exit code is 2 for a wrong command line, and 1 if the output couldn't be wri
 - The chain of steps is no longer than the grade says.
 
 It's also proved that making a puzzle always comes to an end. A check of the order, the lines and the
-solution runs on every puzzle, and it's proved never to refuse what the search proposes.
+solution runs on every puzzle, and it's proved never to refuse what the search proposes. And `save`
+writes no sheet after it has begun its report, so a report that can't be printed costs you no sheet.
 
 **Where the proofs stop.** They're about the puzzle as the program holds it, and take its idea of what
 a card does as given. They say nothing of the printed words or the sheets. Nor do they rule out that
@@ -52,7 +53,11 @@ were mistyped or a count overflowed. (The largest in a recipe is 50.)
 - That the type fits, by the program's own estimate of its width. Both sheets are read back at every
   grade. So are the worst cases: the longest nonsense for each line, the most and longest steps, the
   longest walks home and the largest number.
-- That the puzzle page leaves out the answer, that every line has nonsense in it, and the pictures.
+- That the puzzle page doesn't print the dish's title or the note, and that every line has nonsense in
+  it. Some notes can still be worked out without the order, as NOTES.md says.
+- The pictures, and that each answer sheet has its own dish's.
+- That a card which miscounts "anything hollow", or whatever has wings or four legs, leaves out no such
+  word that could reach it. Which words those are was judged by hand.
 - That a card's sentence names no swap that the card leaves out, and that its pairs are printed by
   their spelling alone. Random cards of every translator are read back from the text and the sheet.
 - That a number keeps its puzzle. The answers to Nos. 1 to 20 are pinned at every grade.

@@ -157,17 +157,17 @@ fn deal(original: [Line], edit rng: random.Rng) -> Cards {
   cards
 }
 
-// The note gives none of its words away, and at least one of them is more than one card from home,
-// so that it can't just be looked up.
+// Every word of the note is garbled, and at least one is more than one card from home. That doesn't
+// always mean that a solver needs the order: see the open questions in NOTES.md.
 fn hides_note(cards: Cards, order: Order, note: Line) -> Bool {
-  var needs_the_order = false
+  var has_far_word = false
   for phrase in note.phrases {
     printed = puzzle.garble(cards, order, phrase)
     if printed == phrase { return false }
-    if not cards.any(card => card.failing.apply(phrase) == printed) { needs_the_order = true }
+    if not cards.any(card => card.failing.apply(phrase) == printed) { has_far_word = true }
   }
 
-  needs_the_order
+  has_far_word
 }
 
 // It's no fun to meet someone who doubles geese, and never see them do it.
