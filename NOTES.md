@@ -1,19 +1,7 @@
 # Notes
 
 ## Open questions
-The counts are from Nos. 1 to 1,000, at all three grades.
-- **Should the note always need the order?** In 13% of puzzles it can be read without it, which
-  strains rule 6. In No. 13, easy, a remembered line shows that "velvet" was "dough", and the other
-  words are one card from home. In No. 2, medium, you can follow the only unused card that has each
-  word until none does. The search could refuse such puzzles, but that breaks rule 7, unless they get
-  a new series of numbers. For now they stay.
-- **May a remembered line name the dish's main ingredient?** In 55% one does, as in "Slice six plums
-  over the top." Rule 6 is taken to hide only the dish's title. Hiding more would also renumber them.
-- **Should the page say that a card's list is the whole truth?** It says "only as the cards say", but
-  Bertil, who turns "anything round" into a bird, leaves a bowl alone, and Kasimir leaves a goose.
-  "Only as the cards list" would settle it, and change no answer. The owner's wording stays for now.
-- **Should the recipes give an oven's heat and a spoon's size?** They give neither, so rule 5 relies
-  on the cook. Adding them would change the lines of sheets that are already printed.
+None.
 
 ## What must always hold
 1. Exactly one order of the six translators fits the lines that the family remembers.
@@ -28,6 +16,10 @@ The counts are from Nos. 1 to 1,000, at all three grades.
    are spelled.
 10. If a card's sentence says that anything of some class is miscounted, the card leaves out no word
     of that class that could reach it with a number.
+11. No book repeats a dish or a note, and each of its notes has a stubborn word.
+12. Every hint is true, and no cover or hint states a dish, a note or a whole order.
+13. The same start, size and grade always give the same book, and each puzzle in it is the one that
+    its number and grade have always given.
 
 ## Other rules
 - Every confusion runs both ways: whoever turns an egg into a goose also turns a goose into an egg.
@@ -38,6 +30,11 @@ The counts are from Nos. 1 to 1,000, at all three grades.
 - The family remembers three or four of the eight steps, and never the note.
 - Every line has some nonsense in it, and every translator gets something wrong.
 - Every marked word of the note is garbled, and at least one is more than one card from home.
+- Reaching a note by a shortcut is solving it, and doesn't break rule 6. Such puzzles keep their
+  numbers, and only books pass them over.
+- Rule 6 hides the dish's title. A remembered line may name an ingredient, and so may a hint that
+  quotes it.
+- The recipes give no oven heat or spoon size.
 - A card lists at most twelve entries, and only words that could come up in its recipe. It's the whole
   truth for its puzzle, though the same translator may have other words in another.
 - Agnes's sentence is "Confuses eggs with buttons, and the kitchen with the sewing room." if her card
@@ -56,4 +53,27 @@ The counts are from Nos. 1 to 1,000, at all three grades.
 - `save` makes its folder, and replaces sheets of the same number and grade, which it names like
   geese-482-easy-puzzle.svg and geese-482-easy-answer.svg. It prints their names once both are saved.
 - A change to the recipes, the translators' words or the search renumbers the puzzles, and so breaks
-  rule 7 for sheets that are already printed.
+  rules 7 and 13 for sheets that are already printed.
+
+### Books
+- A book has 1 to 8 puzzles, and 8 by default. With a grade, all have it. Otherwise they go easy,
+  medium, hard in equal shares, and spare places go one each to the easier grades.
+- Each place in turn takes the lowest number, from the start up and above the previous place's, whose
+  puzzle at that grade has an unused dish and note, leaves enough pairings of dish and note to finish
+  the book without a repeat, and has a stubborn word.
+- A marked word of the printed note is stubborn if it isn't a marked word, number aside, in the
+  newspaper's version of a remembered line, no single card swaps it with her word, and it can't be
+  followed home blind. To follow it blind, keep swapping it by the only unused card that can. That
+  succeeds if there's never a choice of cards, and it's her word when none can.
+- `book` saves two HTML files, named by start, size and grade, like geese-book-1-8-mixed-puzzles.html
+  and geese-book-1-8-mixed-answers.html. Folders, replacing and failures are as for `save`. It prints
+  the contents and the names once both are saved.
+- The puzzles' file has a cover with the contents, each puzzle page, and one page of hints, grouped by
+  level and labeled by place and number. The answers' file has each answer sheet. Both print one sheet
+  to a page, on A4 or US Letter.
+- A size out of range, or running out of numbers, gives exit code 2 and doesn't even make the folder.
+
+### Hints
+- `hint` needs both the number and the grade, and prints one unwrapped line. Level 1, the default, lists
+  the remembered word that each step takes, with its line, repeats included. Level 2 is the first step,
+  word for word, and level 3 names the first translator. Any other level gives exit code 2.
