@@ -2,6 +2,7 @@ import cli
 import io
 import ./answer_sheet
 import ./edition { Edition, Number }
+import ./hints { Level }
 import ./maker { Grade }
 import ./plain_text
 import ./puzzle_sheet
@@ -11,6 +12,7 @@ type Command =
   | save(folder: cli.File, Wanted)  // save the sheets to print, as SVG files in a folder
   | puzzle(Wanted)                  // print a puzzle as text
   | answer(Known)                   // print a puzzle's answer as text
+  | hint(WantedHint)                // print a hint for a puzzle
 
 data Wanted {
   number: Number?,       // which puzzle, from 1 up; a random one if it's left out
@@ -23,9 +25,19 @@ data Known {
   grade: Grade,    // the grade on the puzzle
 }
 
+data WantedHint {
+  number: Number,    // the number on the puzzle
+  grade: Grade,      // the grade on the puzzle
+  level: Level = 1,  // 1 for the words to try, 2 for the first step, 3 for who came first
+}
+
 Command is cli.Cli
 Wanted is cli.Cli { number as "-n --number", grade as "-g --grade" }
 Known is cli.Cli { number as "-n --number", grade as "-g --grade" }
+
+WantedHint is cli.Cli {
+  number as "-n --number", grade as "-g --grade", level as "-l --level"
+}
 
 // A random number is kept short, since people type it to get the answer.
 fn Wanted.make(self) -> Edition {
@@ -56,6 +68,10 @@ fn run(command: Command) {
     }
     :answer(known) =>
       io.write_stdout(plain_text.answer_text(edition.make(known.number, known.grade)))
+    :hint(wanted) => {
+      made = edition.make(wanted.number, wanted.grade)
+      io.write_stdout("{hints.text(made.puzzle.cards, made.solution, wanted.level)}\n")
+    }
   }
 }
 

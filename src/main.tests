@@ -83,3 +83,33 @@ test "puzzles and answers are printed exactly as the owner gave them" with scena
       == CommandResult { stdout: expected.utf8() else panic("not text") }
   })
 }
+
+test "hints are printed exactly as the owner gave them" with scenarios {
+  (arguments, hint) = each(
+    (
+      "--number 2 --grade medium",
+      "Try these in turn: “stir” (line 3), “one cup” (line 3), “sugar” (line 3), “two eggs” (line 4), “add” (line 5), “two eggs” (line 4).",
+    ),
+    (
+      "--number 1 --grade hard --level 2",
+      "In line 2, “two onions” became “two penguins”. Only B and F could touch it, and it only works as BF. So B is before F.",
+    ),
+    ("-n 1 -g hard -l 3", "Bertil came first."),
+  )
+  with_tool(() => {
+    expect run_command("hint {arguments}") == CommandResult { stdout: "{hint}\n" }
+  })
+}
+
+test "a hint needs a number, a grade and a level from 1 to 3" with scenarios {
+  (arguments, culprit) = each(
+    ("-n 3", "grade"),
+    ("-g easy", "number"),
+    ("-n 3 -g easy --level 0", "level"),
+    ("-n 3 -g easy --level 4", "level"),
+  )
+  with_tool(() => {
+    refusal = run_command("hint {arguments}")
+    expect refusal.exit_code == 2 and refusal.stdout == "" and refusal.stderr.contains(culprit)
+  })
+}
