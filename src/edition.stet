@@ -35,13 +35,25 @@ pub fn make(number: Number, grade: Grade) -> Edition {
   // Each of its steps takes one remembered phrase and at most three suspects, and guesses nothing.
   claim result.solution.is_reasoned() and result.solution.uses_only(result.puzzle)
 
-  // Each grade has its own stream, so that solving one doesn't spoil another of the same number.
-  var rng = random.stream(number, grade.rounds)
-  recipe = cookbook.recipes[rng.below(cookbook.recipes.size)]
+  var rng = stream_for(number, grade)
+  recipe = pick_recipe(edit rng)
   draft = maker.search(recipe, grade, maker.max_attempts, edit rng)
     else panic("this recipe can't be set at this grade")
   if not is_sound(draft, grade) { panic("the search proposed a faulty puzzle") }
   Edition { number, grade, recipe: draft.recipe, puzzle: draft.puzzle, solution: draft.solution }
+}
+
+// The recipe that `make` uses, without the search for its puzzle.
+pub fn recipe_of(number: Number, grade: Grade) -> Recipe {
+  var rng = stream_for(number, grade)
+  pick_recipe(edit rng)
+}
+
+// Each grade has its own stream, so that solving one doesn't spoil another of the same number.
+fn stream_for(number: Number, grade: Grade) -> random.Rng { random.stream(number, grade.rounds) }
+
+fn pick_recipe(edit rng: random.Rng) -> Recipe {
+  cookbook.recipes[rng.below(cookbook.recipes.size)]
 }
 
 pub fn is_sound(draft: Draft, grade: Grade) -> Bool {

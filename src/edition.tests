@@ -12,6 +12,7 @@ test "a number and a grade always give the same puzzle" {
 test "any number has a puzzle, with nonsense in every line" (number: Number, grade: Grade) {
   set_time_limit(120s)
   made = make(number, grade)
+  expect made.recipe == recipe_of(number, grade)
   original = made.recipe.lines()
   for at, entry in made.puzzle.entries { expect entry.printed.text() != original[at].text() }
   expect made.puzzle.entries.count(entry => entry.remembered is not none) is 3 | 4

@@ -1,0 +1,52 @@
+// Chooses the puzzles of a book.
+import ./cookbook { Recipe }
+import ./edition { Edition, Number }
+import ./maker { Grade }
+import ./stubborn { has_stubborn_word }
+
+pub const max_size = 8
+
+pub type BookSize = Int where 1 <= it <= max_size
+
+// With no grade, the book has a mixture. Returns none if the numbers run out before it's full.
+pub fn choose(from: Number, size: BookSize, grade: Grade?) -> List<Edition>? {
+  var chosen = List<Edition>(), unused = copy cookbook.recipes
+  for place in 0..size {
+    lowest = if chosen.last() is some(previous) { try previous.number.checked_add(1) } else { from }
+    made = try first_suitable(lowest, grade else mixed_grade(place, size), unused, size - place - 1)
+    unused = apart_from(made.recipe, unused)
+    chosen.push(made)
+  }
+
+  chosen
+}
+
+// The grades have equal shares, and spare places go to the easier ones. Places count from 0.
+fn mixed_grade(place: Size, size: BookSize) -> Grade {
+  (easy, medium) = ((size + 2) / 3, (size + 1) / 3)
+  if place < easy { :easy } else if place < easy + medium { :medium } else { :hard }
+}
+
+fn first_suitable(lowest: Number, grade: Grade, unused: [Recipe], places_after: Size) -> Edition? {
+  for number in lowest..=Int.max_value() {
+    // Making a puzzle is slow, and its recipe alone rules most numbers out.
+    recipe = edition.recipe_of(number, grade)
+    if not (unused.has(recipe) and can_fill(places_after, apart_from(recipe, unused))) { continue }
+    made = edition.make(number, grade)
+    if has_stubborn_word(made) { return made }
+  }
+
+  none
+}
+
+// The recipes that have neither this one's dish nor its note.
+fn apart_from(used: Recipe, recipes: [Recipe]) -> List<Recipe> {
+  recipes.filter(recipe => recipe.dish != used.dish and recipe.note != used.note)
+}
+
+// Whether these recipes can fill so many places without repeating a dish or a note.
+fn can_fill(places: Size, recipes: [Recipe]) -> Bool {
+  if places == 0 { return true }
+  first = recipes.first() else return false
+  can_fill(places - 1, apart_from(first, recipes[1..])) or can_fill(places, recipes[1..])
+}
