@@ -12,7 +12,9 @@ const recipe_room = 760
 const reasoning_left = left + recipe_room + 60
 const heading = Style { size: 36, is_bold: true }
 
-pub fn draw(made: Edition) -> Text {
+pub fn draw(made: Edition) -> Text { paper.svg_file(sheet(made)) }
+
+pub fn sheet(made: Edition) -> Html {
   picture = still_life.picture_of(made.recipe.dish, 230, 125)
   body: List<Html> = [
     halftone.print(picture, left, 255, right - left, 1000),

@@ -1,22 +1,32 @@
 import cli
 import io
 import ./answer_sheet
+import ./binding
+import ./book { BookSize }
 import ./edition { Edition, Number }
 import ./hints { Level }
 import ./maker { Grade }
 import ./plain_text
 import ./puzzle_sheet
+import ./wording
 
 // Makes puzzles in which you trace a garbled recipe back through six translators.
 type Command =
-  | save(folder: cli.File, Wanted)  // save the sheets to print, as SVG files in a folder
-  | puzzle(Wanted)                  // print a puzzle as text
-  | answer(Known)                   // print a puzzle's answer as text
-  | hint(WantedHint)                // print a hint for a puzzle
+  | save(folder: cli.File, Wanted)      // save the sheets to print, as SVG files in a folder
+  | book(folder: cli.File, WantedBook)  // save a book and its answers, as HTML files in a folder
+  | puzzle(Wanted)                      // print a puzzle as text
+  | answer(Known)                       // print a puzzle's answer as text
+  | hint(WantedHint)                    // print a hint for a puzzle
 
 data Wanted {
   number: Number?,       // which puzzle, from 1 up; a random one if it's left out
   grade: Grade = :easy,  // how long a chain of reasoning it needs
+}
+
+data WantedBook {
+  from: Number?,                   // the lowest number to use; a random one if it's left out
+  size: BookSize = book.max_size,  // how many puzzles, from 1 to 8
+  grade: Grade?,                   // the grade of them all; a mixture if it's left out
 }
 
 // Both are required, or it would be too easy to get the answer to another puzzle.
@@ -33,6 +43,11 @@ data WantedHint {
 
 Command is cli.Cli
 Wanted is cli.Cli { number as "-n --number", grade as "-g --grade" }
+
+WantedBook is cli.Cli {
+  from as "-f --from", size as "-s --size", grade as "-g --grade"
+}
+
 Known is cli.Cli { number as "-n --number", grade as "-g --grade" }
 
 WantedHint is cli.Cli {
@@ -40,9 +55,9 @@ WantedHint is cli.Cli {
 }
 
 // A random number is kept short, since people type it to get the answer.
-fn Wanted.make(self) -> Edition {
-  edition.make(@number else (1 + Random.below(99_999)), @grade)
-}
+fn random_number() -> Number { 1 + Random.below(99_999) }
+
+fn Wanted.make(self) -> Edition { edition.make(@number else random_number(), @grade) }
 
 fn save_sheets(folder: Path, made: Edition) {
   (puzzle_name, answer_name) = (sheet_name(made, "puzzle"), sheet_name(made, "answer"))
@@ -56,12 +71,32 @@ fn sheet_name(made: Edition, kind: Str) -> Text {
   "geese-{made.number}-{made.grade.name}-{kind}.svg"
 }
 
+type OutOfNumbers {}
+
+fn save_book(folder: Path, wanted: WantedBook) {
+  from = wanted.from else random_number()
+  chosen = book.choose(from, wanted.size, wanted.grade) else fail OutOfNumbers {}
+  stem = "geese-book-{from}-{wanted.size}-{wanted.grade?.name else "mixed"}"
+  (puzzles_name, answers_name) = ("{stem}-puzzles.html", "{stem}-answers.html")
+  io.make_folders(folder)
+  io.save("{folder}/{puzzles_name}", binding.puzzles(chosen))
+  io.save("{folder}/{answers_name}", binding.answers(chosen))
+
+  var report = ""
+  for at, made in chosen {
+    report.add("{at + 1}. {wording.label(made.number, made.grade)}\n")
+  }
+
+  io.write_stdout("{report}Saved {puzzles_name}\nSaved {answers_name}\n")
+}
+
 fn run(command: Command) {
   // Printing can fail, and that mustn't cost anyone a sheet.
   claim before io.save(_, _) { io.write_stdout never called }
 
   match command {
     :save(folder, wanted) => save_sheets(folder.path(), wanted.make())
+    :book(folder, wanted) => save_book(folder.path(), wanted)
     :puzzle(wanted) => {
       made = wanted.make()
       io.write_stdout(plain_text.puzzle_text(made.puzzle, made.number, made.grade))
@@ -77,6 +112,12 @@ fn run(command: Command) {
 
 fn main() -> u8 {
   command = cli.read<Command>("geese") catch e { return cli.report(e) }
-  run(command) catch e { return io.report(1, "geese: {e}") }
+  run(command) catch e {
+    return match e {
+      OutOfNumbers(_) => io.report(2, "geese: the numbers run out before the book is full")
+      io.Error(reason) => io.report(1, "geese: {reason}")
+    }
+  }
+
   0
 }

@@ -113,3 +113,61 @@ test "a hint needs a number, a grade and a level from 1 to 3" with scenarios {
     expect refusal.exit_code == 2 and refusal.stdout == "" and refusal.stderr.contains(culprit)
   })
 }
+
+test "book makes the folder, replaces older files, and reports the contents" with scenarios {
+  set_time_limit(120s)
+  chosen = [3, 6, 7].map(number => edition.make(number, :medium))
+  (puzzles, answers) = ("geese-book-2-3-medium-puzzles.html", "geese-book-2-3-medium-answers.html")
+  has_older = each(false, true)
+  with_tool(() => {
+    if has_older { write_file("gifts/new/{puzzles}", "an older book") }
+    expect run_command("book gifts/new --from 2 --size 3 --grade medium") == CommandResult {
+      stdout: "1. No. 3, medium\n2. No. 6, medium\n3. No. 7, medium\nSaved {puzzles}\nSaved {answers}\n",
+    }
+
+    expect read_file("gifts/new/{puzzles}") == binding.puzzles(chosen)
+    expect read_file("gifts/new/{answers}") == binding.answers(chosen)
+  })
+}
+
+test "a random book is named for the start that makes it again" with scenarios {
+  set_time_limit(120s)
+  with_tool(() => {
+    first = run_command("book out --size 1")
+    from = (first.stdout.cut_text("Saved geese-book-").1 else panic("no name")).cut('-').0
+    expect first.exit_code == 0 and first.stdout.contains("{from}-1-mixed-puzzles.html")
+    expect run_command("book again --size 1 --from {from}") == first
+  })
+}
+
+test "a size out of range, or running out of numbers, is refused" with scenarios {
+  (arguments, culprit) = each(
+    ("--from 1 --size 9", "size"),
+    ("--from 1 --size 0", "size"),
+    ("--from 0", "from"),
+    ("--from 9223372036854775807 --size 2", "numbers run out"),
+  )
+  with_tool(() => {
+    refusal = run_command("book out {arguments}")
+    expect refusal.exit_code == 2 and refusal.stdout == "" and refusal.stderr.contains(culprit)
+  })
+}
+
+test "both of a book's files are saved even if nobody reads the report" with scenarios {
+  with_tool(() => {
+    saving = start_command("book out --from 1 --size 1", has_piped_output: true)
+    saving.close_output()
+    expect saving.wait_for_exit(10s) == 1
+    expect read_file("out/geese-book-1-1-mixed-puzzles.html") is not none
+    expect read_file("out/geese-book-1-1-mixed-answers.html") is not none
+  })
+}
+
+test "a book's file that can't be saved is named, and nothing is reported" with scenarios {
+  name = "geese-book-1-1-mixed-{each("puzzles", "answers")}.html"
+  with_tool(() => {
+    write_file("out/{name}/in-the-way", "")
+    refusal = run_command("book out --from 1 --size 1")
+    expect refusal.exit_code == 1 and refusal.stdout == "" and refusal.stderr.contains(name)
+  })
+}

@@ -122,9 +122,6 @@ fn goose(x: Int, y: Int, tilt: Int) -> Html {
     """
 }
 
-// A sheet has its own margins, and a browser's would push it onto a second page.
-const no_margins = "<?xml-stylesheet type='text/css' href='data:text/css,@page%7Bmargin:0%7D'?>\n"
-
 // A very long number is set smaller, to keep it off the geese.
 fn label_style(label: Str) -> Style {
   var style = Style { size: 40, is_bold: true, align: :end }
@@ -132,8 +129,8 @@ fn label_style(label: Str) -> Style {
   style
 }
 
-// A whole SVG file, with the masthead above the body.
-pub fn sheet(title: Str, label: Str, remark: Str, body: [Html]) -> Text {
+// A whole sheet, with the masthead above the body.
+pub fn sheet(title: Str, label: Str, remark: Str, body: [Html]) -> Html {
   masthead: List<Html> = [
     text(left, 205, Style { size: 108, is_bold: true }, title),
     goose(1150, 222, 0),
@@ -143,11 +140,33 @@ pub fn sheet(title: Str, label: Str, remark: Str, body: [Html]) -> Text {
     rule(left, right, 226, 6),
     rule(left, right, 236),
   ]
-  whole: Html = """
+  """
     <svg xmlns="http://www.w3.org/2000/svg" width="210mm" height="279mm" viewBox="0 0 {width} {height}" font-family="'Times New Roman', 'Liberation Serif', Times, serif">
     <rect width="{width}" height="{height}" fill="#fff"/>
     {masthead}{body}</svg>
 
     """
-  no_margins + whole.xml()
 }
+
+// A sheet has its own margins, and a browser's would push it onto a second page.
+const no_margins = "<?xml-stylesheet type='text/css' href='data:text/css,@page%7Bmargin:0%7D'?>\n"
+
+pub fn svg_file(drawn: Html) -> Text { no_margins + drawn.xml() }
+
+// Prints one sheet to a page. If a browser insists on margins, the sheets shrink to fit inside
+// them.
+pub fn html_file(title: Str, sheets: [Html]) -> Text {
+  var pages = List<Html>()
+  for drawn in sheets { pages.push("<section>\n{drawn}</section>\n") }
+  whole: Html = """
+    <!doctype html>
+    <html lang="en">
+    <meta charset="utf-8">
+    <title>{title}</title>
+    {page_rules}{pages}</html>
+
+    """
+  whole.into_text()
+}
+
+const page_rules: Html = embed "page_rules.html"

@@ -7,7 +7,8 @@ import ./wording
 const geese_end = 1385
 
 fn expect_masthead_fits(number: Number, grade: Grade) {
-  rows = rows_on(sheet(wording.title, wording.label(number, grade), wording.promise(grade), []))
+  rows =
+    rows_on(sheet(wording.title, wording.label(number, grade), wording.promise(grade), []).xml())
   expect misfits(rows).is_empty()
   expect rows[1..].all(row => row.extent().left > geese_end and row.size >= 25)
 }

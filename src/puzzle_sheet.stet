@@ -14,6 +14,10 @@ const recipe_size = 37
 const recipe_room = column - 120
 
 pub fn draw(given: Puzzle, number: Number, grade: Grade) -> Text {
+  paper.svg_file(sheet(given, number, grade))
+}
+
+pub fn sheet(given: Puzzle, number: Number, grade: Grade) -> Html {
   var body = List<Html>(), y = 292
   body.push(paper.paragraph(left, edit y, right - left, Style { size: 36 }, wording.story))
   y += 8
