@@ -1,13 +1,15 @@
 // Puts a book's sheets together, as two HTML files.
 import ./answer_sheet
+import ./cover
 import ./edition { Edition }
 import ./paper
 import ./puzzle_sheet
 import ./wording
 
 pub fn puzzles(chosen: [Edition]) -> Text {
+  front = cover.sheet(chosen.map(made => (made.number, made.grade)))
   sheets = chosen.map(made => puzzle_sheet.sheet(made.puzzle, made.number, made.grade))
-  paper.html_file("{wording.title}: the puzzles", sheets)
+  paper.html_file("{wording.title}: the puzzles", [front] + sheets)
 }
 
 pub fn answers(chosen: [Edition]) -> Text {

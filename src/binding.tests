@@ -4,10 +4,11 @@ fn sheets_in(file: Str) -> List<Text> {
 
 fn sample() -> List<Edition> { [edition.make(18, :easy), edition.make(63, :hard)] }
 
-test "the puzzles' file has each page as save draws it, in order" {
+test "the puzzles' file has the cover, and then each page as save draws it, in order" {
   chosen = sample()
   expect sheets_in(puzzles(chosen))
-    == chosen.flat_map(made => sheets_in(puzzle_sheet.draw(made.puzzle, made.number, made.grade)))
+    == sheets_in(cover.sheet([(18, :easy), (63, :hard)]).text())
+      + chosen.flat_map(made => sheets_in(puzzle_sheet.draw(made.puzzle, made.number, made.grade)))
 }
 
 test "the answers' file has each sheet as save draws it, in order, and no other" {

@@ -25,7 +25,7 @@ data Wanted {
 
 data WantedBook {
   from: Number?,                   // the lowest number to use; a random one if it's left out
-  size: BookSize = book.max_size,  // how many puzzles, from 1 to 8
+  size: BookSize = book.max_size,  // how many puzzles
   grade: Grade?,                   // the grade of them all; a mixture if it's left out
 }
 

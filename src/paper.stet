@@ -109,7 +109,7 @@ pub fn box(x: Int, y: Int, across: Int, down: Int) -> Html {
 }
 
 // A goose that faces left, standing at the given point.
-fn goose(x: Int, y: Int, tilt: Int) -> Html {
+pub fn goose(x: Int, y: Int, tilt: Int) -> Html {
   """
     <g transform="translate({x} {y})" stroke="#221c18" stroke-width="3.5" stroke-linejoin="round" stroke-linecap="round">
     <path d="M-6 -24v22h-14M12 -24v22h-14" fill="none"/>
@@ -140,10 +140,14 @@ pub fn sheet(title: Str, label: Str, remark: Str, body: [Html]) -> Html {
     rule(left, right, 226, 6),
     rule(left, right, 236),
   ]
+  plain_sheet(masthead + body)
+}
+
+pub fn plain_sheet(body: [Html]) -> Html {
   """
     <svg xmlns="http://www.w3.org/2000/svg" width="210mm" height="279mm" viewBox="0 0 {width} {height}" font-family="'Times New Roman', 'Liberation Serif', Times, serif">
     <rect width="{width}" height="{height}" fill="#fff"/>
-    {masthead}{body}</svg>
+    {body}</svg>
 
     """
 }
