@@ -1,11 +1,10 @@
 import ./maker { Grade }
 import ./cookbook
-import ./lines { Line, Phrase }
+import ./lines { Line }
 import ./translators { Translator }
-import ./pencil { Clue, Fact, Step }
 import ./proofreader { misfits, rows_on }
 import ./puzzle { Card }
-import ./samples { Journey, journeys, words_on }
+import ./samples { Journey, journeys, longest_steps, words_on }
 
 test "the sheet has the dish in dots, the note, the order, the recipe and every step" {
   made = edition.make(2, :medium)
@@ -43,26 +42,9 @@ test "at every grade, no type runs into a margin or other type" {
   expect steps.all(row => row.extent().right <= left + recipe_room)
 }
 
-// Every fact about three suspects is mentioned, and all but one of their orders.
-fn longest_step(original: Phrase, printed: Phrase) -> Step {
-  ways = puzzle.arrangements([0, 1, 2])
-  Step {
-    round: 2,
-    clue: Clue { line_number: 8, original, printed, suspects: [0, 1, 2], ways: copy ways[..5] },
-    relies_on: [Fact { earlier: 0, later: 1 }, Fact { earlier: 0, later: 2 }],
-    learned: [Fact { earlier: 1, later: 2 }],
-  }
-}
-
 test "the reasoning fits even if it has the most steps, and each is as long as a step can be" {
   var made = edition.make(1, :easy)
-  steps = cookbook.recipes[each(0..cookbook.recipes.size)].lines()[..8]
-    .flat_map(line => line.phrases)
-    .flat_map(
-      phrase => journeys(phrase)
-        .filter(journey => journey.hands.size <= pencil.max_suspects)
-        .map(journey => longest_step(phrase, journey.end))
-    )
+  steps = longest_steps(cookbook.recipes[each(0..cookbook.recipes.size)])
   longest = steps.max_by(step => paper.measure(wording.explain(made.puzzle.cards, step), Style {
     size: 1000,
   })) else panic("a recipe has phrases")

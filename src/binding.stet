@@ -2,6 +2,7 @@
 import ./answer_sheet
 import ./cover
 import ./edition { Edition }
+import ./hint_sheet
 import ./paper
 import ./puzzle_sheet
 import ./wording
@@ -9,7 +10,7 @@ import ./wording
 pub fn puzzles(chosen: [Edition]) -> Text {
   front = cover.sheet(chosen.map(made => (made.number, made.grade)))
   sheets = chosen.map(made => puzzle_sheet.sheet(made.puzzle, made.number, made.grade))
-  paper.html_file("{wording.title}: the puzzles", [front] + sheets)
+  paper.html_file("{wording.title}: the puzzles", [front] + sheets + [hint_sheet.sheet(chosen)])
 }
 
 pub fn answers(chosen: [Edition]) -> Text {

@@ -4,11 +4,11 @@ fn sheets_in(file: Str) -> List<Text> {
 
 fn sample() -> List<Edition> { [edition.make(18, :easy), edition.make(63, :hard)] }
 
-test "the puzzles' file has the cover, and then each page as save draws it, in order" {
+test "the puzzles' file has the cover, each page as save draws it, and then the hints" {
   chosen = sample()
-  expect sheets_in(puzzles(chosen))
-    == sheets_in(cover.sheet([(18, :easy), (63, :hard)]).text())
-      + chosen.flat_map(made => sheets_in(puzzle_sheet.draw(made.puzzle, made.number, made.grade)))
+  pages = chosen.map(made => puzzle_sheet.draw(made.puzzle, made.number, made.grade))
+  (front, back) = (cover.sheet([(18, :easy), (63, :hard)]), hint_sheet.sheet(chosen))
+  expect sheets_in(puzzles(chosen)) == sheets_in("{front.text()}{pages.join("")}{back.text()}")
 }
 
 test "the answers' file has each sheet as save draws it, in order, and no other" {

@@ -1,8 +1,10 @@
 // Small puzzles that tests can write by hand.
 import random
+import ./cookbook { Recipe }
 import ./failings { Failing }
 import ./lines { Phrase, line }
 import ./maker { max_card_entries }
+import ./pencil { Clue, Fact, Step }
 import ./puzzle { Card, Cards, Entry, Puzzle }
 import ./translators { Translator, pairs }
 
@@ -46,6 +48,28 @@ pub fn journeys(start: Phrase) -> List<Journey> {
   }
 
   found
+}
+
+// Every fact about three suspects is mentioned, and all but one of their orders.
+fn longest_step(original: Phrase, printed: Phrase) -> Step {
+  ways = puzzle.arrangements([0, 1, 2])
+  Step {
+    round: 2,
+    clue: Clue { line_number: 8, original, printed, suspects: [0, 1, 2], ways: copy ways[..5] },
+    relies_on: [Fact { earlier: 0, later: 1 }, Fact { earlier: 0, later: 2 }],
+    learned: [Fact { earlier: 1, later: 2 }],
+  }
+}
+
+// The longest step that each phrase of the method could have, for each way that it could come out.
+pub fn longest_steps(recipe: Recipe) -> List<Step> {
+  recipe.lines()[..8]
+    .flat_map(line => line.phrases)
+    .flat_map(
+      phrase => journeys(phrase)
+        .filter(journey => journey.hands.size <= pencil.max_suspects)
+        .map(journey => longest_step(phrase, journey.end))
+    )
 }
 
 // Each memory is an original and what was printed.

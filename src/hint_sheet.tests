@@ -1,0 +1,39 @@
+import ./book
+import ./cookbook
+import ./pencil { Step }
+import ./proofreader { misfits, rows_on }
+import ./samples { longest_steps, words_on }
+import ./maker
+
+test "the page has everyone's first hints, then the second, then the third, and nothing more" {
+  chosen = [edition.make(18, :easy), edition.make(2, :medium), edition.make(63, :hard)]
+  var expected = "Fold In Two Geese Hints Cover the page, and read just one. "
+  for level in 1..=3 {
+    expected.add("{heading(level)} ")
+    for at, label in ["1. No. 18", "2. No. 2", "3. No. 63"] {
+      expected.add("{label} {hints.text(chosen[at].puzzle.cards, chosen[at].solution, level)} ")
+    }
+  }
+
+  svg = sheet(chosen).xml()
+  expect words_on(svg).replace("\n", " ") == expected
+  expect misfits(rows_on(svg)).is_empty()
+}
+
+test "a full book fits in type of 7 points, with the largest numbers and the longest hints" {
+  set_time_limit(120s)
+  var made = edition.make(1, :easy)
+  made.number = Int.max_value()
+  steps = longest_steps(cookbook.recipes[each(0..cookbook.recipes.size)])
+  wide = Style { size: 1000 }
+  longest = steps.max_by(step => paper.measure(wording.explain(made.puzzle.cards, step), wide))
+    else panic("a recipe has phrases")
+  wordiest = steps.max_by(step => paper.measure(step.clue.original.text(), wide))
+    else panic("a recipe has phrases")
+
+  // A first step has no earlier ones to rely on, so it learns all three facts itself.
+  first = Step { ..longest, relies_on: [], learned: longest.relies_on + longest.learned }
+  made.solution.steps = [first] + List.filled(maker.max_steps - 1, wordiest)
+  rows = rows_on(sheet(List.filled(book.max_size, made)).xml())
+  expect misfits(rows).is_empty() and rows.all(row => row.size >= 25)
+}
