@@ -10,8 +10,36 @@ pub type BookSize = Int where 1 <= it <= max_size
 
 // With no grade, the book has a mixture. Returns none if the numbers run out before it's full.
 pub fn choose(from: Number, size: BookSize, grade: Grade?) -> List<Edition>? {
+  claim if result is some(book) {
+    book.size == size and every place in 0..size {
+      made = book[place]
+
+      // Each puzzle is the ordinary one for its number and its place's grade.
+      made == edition.make(made.number, grade else mixed_grade(place, size))
+        and made.number >= from
+        and has_stubborn_word(made)
+    }
+  }
+
+  // The numbers rise, and no dish or note comes twice.
+  claim if result is some(book) {
+    every place in 0..book.size {
+      every earlier in book[..place] {
+        earlier.number < book[place].number
+          and earlier.recipe.dish != book[place].recipe.dish
+          and earlier.recipe.note != book[place].recipe.note
+      }
+    }
+  }
+
   var chosen = List<Edition>(), unused = copy cookbook.recipes
   for place in 0..size {
+    invariant every made in chosen {
+      every recipe in unused {
+        recipe.dish != made.recipe.dish and recipe.note != made.recipe.note
+      }
+    }
+
     lowest = if chosen.last() is some(previous) { try previous.number.checked_add(1) } else { from }
     made = try first_suitable(lowest, grade else mixed_grade(place, size), unused, size - place - 1)
     unused = apart_from(made.recipe, unused)
@@ -28,6 +56,13 @@ fn mixed_grade(place: Size, size: BookSize) -> Grade {
 }
 
 fn first_suitable(lowest: Number, grade: Grade, unused: [Recipe], places_after: Size) -> Edition? {
+  claim if result is some(made) {
+    made.number >= lowest
+      and made == edition.make(made.number, grade)
+      and unused.has(made.recipe)
+      and has_stubborn_word(made)
+  }
+
   for number in lowest..=Int.max_value() {
     // Making a puzzle is slow, and its recipe alone rules most numbers out.
     recipe = edition.recipe_of(number, grade)

@@ -18,6 +18,7 @@ pub data Edition {
 pub fn make(number: Number, grade: Grade) -> Edition {
   claim terminates
   claim result.number == number and result.grade == grade
+  claim result.recipe == recipe_of(number, grade)
 
   // The answer's order fits what the family remembers, and no other order does.
   claim has_everyone_once(result.solution.order) and result.puzzle.fits(result.solution.order)

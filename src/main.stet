@@ -74,6 +74,9 @@ fn sheet_name(made: Edition, kind: Str) -> Text {
 type OutOfNumbers {}
 
 fn save_book(folder: Path, wanted: WantedBook) {
+  // A book that can't be filled leaves nothing behind.
+  claim if fails OutOfNumbers(_) { io.make_folders never called and io.save never called }
+
   from = wanted.from else random_number()
   chosen = book.choose(from, wanted.size, wanted.grade) else fail OutOfNumbers {}
   stem = "geese-book-{from}-{wanted.size}-{wanted.grade?.name else "mixed"}"

@@ -40,6 +40,8 @@ pub const max_attempts = 1_000_000
 
 // Returns the first attempt that works, or none if they all fail.
 pub fn search(recipe: Recipe, grade: Grade, attempts: Int, edit rng: random.Rng) -> Draft? {
+  claim if result is some(draft) { draft.recipe == recipe }
+
   // The check never has to refuse a proposal.
   claim if result is some(draft) {
     if is_sound(draft, grade) returns passes { passes }
@@ -54,6 +56,7 @@ pub fn search(recipe: Recipe, grade: Grade, attempts: Int, edit rng: random.Rng)
 
 // Tries one random set of cards in every order, with every choice of lines to remember.
 fn attempt(recipe: Recipe, grade: Grade, edit rng: random.Rng) -> Draft? {
+  claim if result is some(draft) { draft.recipe == recipe }
   claim if result is some(draft) {
     if is_sound(draft, grade) returns passes { passes }
   }
@@ -158,7 +161,7 @@ fn deal(original: [Line], edit rng: random.Rng) -> Cards {
 }
 
 // Every word of the note is garbled, and at least one is more than one card from home. That doesn't
-// always mean that a solver needs the order: see the open questions in NOTES.md.
+// always mean that a solver needs the order, so a book also asks for a stubborn word.
 fn hides_note(cards: Cards, order: Order, note: Line) -> Bool {
   var has_far_word = false
   for phrase in note.phrases {
