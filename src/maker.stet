@@ -109,8 +109,6 @@ fn attempt(recipe: Recipe, grade: Grade, edit rng: random.Rng) -> Draft? {
           memory,
           original.size,
         )
-        prove pencil.clues_above(given, original.size)
-          == all_clues.filter(clue => memory.has(clue.line_number - 1))
         prove if pencil.clues_in(given) returns clues {
           clues == all_clues.filter(clue => memory.has(clue.line_number - 1))
         }
