@@ -70,7 +70,8 @@ None.
   the contents and the names once both are saved.
 - The puzzles' file has a cover with the contents, each puzzle page, and one page of hints, grouped by
   level and labeled by place and number. The answers' file has each answer sheet. Both print one sheet
-  to a page, on A4 or US Letter.
+  to a page, on A4 or US Letter. If the browser adds margins, the sheets shrink to fit.
+- The hints are set in the largest type, up to about 10 points, that keeps them to one page.
 - A size out of range, or running out of numbers, gives exit code 2 and doesn't even make the folder.
 
 ### Hints

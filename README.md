@@ -11,6 +11,9 @@ and read the note that she wrote at the bottom.
     tmp/geese save tmp/sheets --grade hard        # the same, for a random number
     tmp/geese puzzle --number 482                 # the puzzle as text
     tmp/geese answer --number 482 --grade easy    # its answer as text
+    tmp/geese hint --number 482 --grade easy      # a hint; --level 2 and --level 3 say more
+    tmp/geese book tmp/gift                       # a book of eight and its answers, as HTML
+    tmp/geese book tmp/gift --from 2 --size 3 --grade medium
 
 Print the sheets from a browser. They fit A4 and US Letter. The answer sheet has her dish in halftone
 dots, the recipe, the note and the reasoning. There are 8 dishes, 12 notes and 13 translators.
@@ -19,7 +22,16 @@ A step of reasoning takes one remembered word and tries the orders of the two or
 who could touch it. The grade is how many steps have to build on one another: one for `easy` (the
 default), two for `medium` and three for `hard`.
 
-The exit code is 2 for a wrong command line, and 1 if the output couldn't be written.
+A book has up to eight ordinary numbered puzzles, from easy to hard unless you give a grade. It passes
+over numbers that would repeat a dish or a note, and those whose note has no *stubborn* word, one that
+the shortcuts in NOTES.md don't give away. One file has the cover, the puzzles and a page of hints, and
+the other has the answers. Print each from a browser in one go. Making a book takes a few seconds.
+
+The first hint lists the words to try, the second is the first step of the reasoning, and the third
+says who came first.
+
+The exit code is 2 for a wrong command line or a book that runs out of numbers, and 1 if the output
+couldn't be written.
 
 ## How sure it is
 **Proved,** for every number and grade that gets a puzzle:
@@ -34,7 +46,17 @@ The exit code is 2 for a wrong command line, and 1 if the output couldn't be wri
 
 It's also proved that making a puzzle always comes to an end. A check of the order, the lines and the
 solution runs on every puzzle, and it's proved never to refuse what the search proposes. And `save`
-writes no sheet after it has begun its report, so a report that can't be printed costs you no sheet.
+and `book` write no file after they've begun their report, so a report that can't be printed costs you
+no sheet.
+
+**Proved,** for every book that gets filled:
+- It has as many puzzles as you asked for. Their numbers rise, and none is below the start.
+- No dish or note comes twice.
+- Each puzzle is the one that its number and grade give on their own, so all of the above holds of it.
+  If you gave a grade, they all have it.
+- Each note passes the program's test for a stubborn word. That test itself is only tested.
+
+A book that runs out of numbers is proved to save nothing, and to make no folder.
 
 **Where the proofs stop.** They're about the puzzle as the program holds it, and take its idea of what
 a card does as given. They say nothing of the printed words or the sheets. Nor do they rule out that
@@ -61,5 +83,15 @@ were mistyped or a count overflowed. (The largest in a recipe is 50.)
 - That a card's sentence names no swap that the card leaves out, and that its pairs are printed by
   their spelling alone. Random cards of every translator are read back from the text and the sheet.
 - That a number keeps its puzzle. The answers to Nos. 1 to 20 are pinned at every grade.
+- That a book takes the lowest numbers that suit, and shares out its grades. The owner's four books are
+  pinned, 60 easy ones are compared with a slow model, and the shares are checked at every size.
+- Which words are stubborn, on cards written by hand for each part of the rule.
+- That a book gets filled. Every recipe has a stubborn word at every grade, by No. 1,000.
+- That hints are true, and give no dish, note or whole order. For 45 puzzles they're compared with the
+  printed answer, and for 45 more they're searched for what they mustn't say. So is the cover.
+- That a book's files hold the very sheets that `save` draws, and that the cover and the hints fit,
+  even with the largest numbers and the longest hints.
+- That a book prints one sheet to a page. Chromium, if it's installed, prints one on A4 and US Letter,
+  and the pages are counted. No other browser has been tried.
 - That the recipes make sense as food. They're written by hand, and tests only check basics, such as
   that the oven is heated before anything is baked. Nobody has cooked them.
