@@ -1,7 +1,10 @@
 # Notes
 
 ## Open questions
-None.
+- May `--last N` end a book with a note that has no stubborn word? The ticket lets the giver pick any
+  number, but doesn't lift rule 11, and about half of all puzzles have no such word. For now the rule
+  stands, and those are refused. One is No. 80 at hard, so `--last 80` can't end the default book,
+  though it can end an easy or a medium one.
 
 ## What must always hold
 1. Exactly one order of the six translators fits the lines that the family remembers.
@@ -18,8 +21,10 @@ None.
     of that class that could reach it with a number.
 11. No book repeats a dish or a note, and each of its notes has a stubborn word.
 12. Every hint is true, and no cover or hint states a dish, a note or a whole order.
-13. The same start, size and grade always give the same book, and each puzzle in it is the one that
-    its number and grade have always given.
+13. The same start, size, grade and `--last`, if any, always give the same book, and each puzzle in it
+    is the one that its number and grade have always given.
+14. A book saved with `--last N` ends with No. N, and its page and answer sheet are the ones that `save`
+    draws for that number and grade.
 
 ## Other rules
 - Every confusion runs both ways: whoever turns an egg into a goose also turns a goose into an egg.
@@ -31,7 +36,7 @@ None.
 - Every line has some nonsense in it, and every translator gets something wrong.
 - Every marked word of the note is garbled, and at least one is more than one card from home.
 - Reaching a note by a shortcut is solving it, and doesn't break rule 6. Such puzzles keep their
-  numbers, and only books pass them over.
+  numbers, and only books pass them over or refuse them.
 - Rule 6 hides the dish's title. A remembered line may name an ingredient, and so may a hint that
   quotes it.
 - The recipes give no oven heat or spoon size.
@@ -61,18 +66,23 @@ None.
 - Each place in turn takes the lowest number, from the start up and above the previous place's, whose
   puzzle at that grade has an unused dish and note, leaves enough pairings of dish and note to finish
   the book without a repeat, and has a stubborn word.
+- With `--last N`, the last place is No. N at that place's usual grade, wherever N is from the start.
+  The other places are filled as above, with its dish and note counted as used. So they may differ from
+  the ordinary book's, and in a mixed book one of them may be No. N at another grade.
 - A marked word of the printed note is stubborn if it isn't a marked word, number aside, in the
   newspaper's version of a remembered line, no single card swaps it with her word, and it can't be
   followed home blind. To follow it blind, keep swapping it by the only unused card that can. That
   succeeds if there's never a choice of cards, and it's her word when none can.
 - `book` saves two HTML files, named by start, size and grade, like geese-book-1-8-mixed-puzzles.html
-  and geese-book-1-8-mixed-answers.html. Folders, replacing and failures are as for `save`. It prints
-  the contents and the names once both are saved.
+  and geese-book-1-8-mixed-answers.html. `--last N` adds -last-N after the grade. Folders, replacing and
+  failures are as for `save`. It prints the contents and the names once both are saved.
 - The puzzles' file has a cover with the contents, each puzzle page, and one page of hints, grouped by
   level and labeled by place and number. The answers' file has each answer sheet. Both print one sheet
   to a page, on A4 or US Letter. If the browser adds margins, the sheets shrink to fit.
 - The hints are set in the largest type, up to about 10 points, that keeps them to one page.
-- A size out of range, or running out of numbers, gives exit code 2 and doesn't even make the folder.
+- A size out of range, or running out of numbers, gives exit code 2 and doesn't even make the folder. So
+  does a `--last` that isn't a puzzle number, or whose note has no stubborn word at the last place's
+  grade, and then the message names the option.
 
 ### Hints
 - `hint` needs both the number and the grade, and prints one unwrapped line. Level 1, the default, lists
