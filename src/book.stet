@@ -8,44 +8,71 @@ pub const max_size = 8
 
 pub type BookSize = Int where 1 <= it <= max_size
 
-// With no grade, the book has a mixture. Returns none if the numbers run out before it's full.
-pub fn choose(from: Number, size: BookSize, grade: Grade?) -> List<Edition>? {
-  claim if result is some(book) {
-    book.size == size and every place in 0..size {
-      made = book[place]
+pub type Refusal = out_of_numbers | last_not_stubborn(Number, Grade)
 
-      // Each puzzle is the ordinary one for its number and its place's grade.
+// With no grade, the book has a mixture. If there's a `last`, that number has the last place.
+pub fn choose(from: Number, size: BookSize, grade: Grade?, last: Number? = none) -> List<Edition> {
+  // Each puzzle is the ordinary one for its number and its place's grade.
+  claim if succeeds {
+    result.size == size and every place in 0..size {
+      made = result[place]
       made == edition.make(made.number, grade else mixed_grade(place, size))
-        and made.number >= from
         and has_stubborn_word(made)
     }
   }
 
-  // The numbers rise, and no dish or note comes twice.
-  claim if result is some(book) {
-    every place in 0..book.size {
-      every earlier in book[..place] {
-        earlier.number < book[place].number
-          and earlier.recipe.dish != book[place].recipe.dish
-          and earlier.recipe.note != book[place].recipe.note
+  // A chosen number comes last, and the others rise from the start.
+  claim if succeeds {
+    every place in 0..size {
+      if place == size - 1 and last is some(number) {
+        result[place].number == number
+      } else {
+        result[place].number >= from
+          and every earlier in result[..place] { earlier.number < result[place].number }
+      }
+    }
+  }
+
+  // No dish or note comes twice.
+  claim if succeeds {
+    every place in 0..size {
+      every earlier in result[..place] {
+        earlier.recipe.dish != result[place].recipe.dish
+          and earlier.recipe.note != result[place].recipe.note
       }
     }
   }
 
   var chosen = List<Edition>(), unused = copy cookbook.recipes
-  for place in 0..size {
+
+  // The ending is made first, so that the other places leave it its dish and its note.
+  ending = last.map(number => edition.make(number, grade else mixed_grade(size - 1, size)))
+  if ending is some(made) {
+    if not has_stubborn_word(made) { fail Refusal.last_not_stubborn(made.number, made.grade) }
+    unused = apart_from(made.recipe, unused)
+  }
+
+  to_fill = if ending is none { size } else { size - 1 }
+  for place in 0..to_fill {
     invariant every made in chosen {
       every recipe in unused {
         recipe.dish != made.recipe.dish and recipe.note != made.recipe.note
       }
     }
 
-    lowest = if chosen.last() is some(previous) { try previous.number.checked_add(1) } else { from }
-    made = try first_suitable(lowest, grade else mixed_grade(place, size), unused, size - place - 1)
+    lowest = if chosen.last() is some(previous) {
+      previous.number.checked_add(1) else fail Refusal.out_of_numbers
+    } else {
+      from
+    }
+
+    made = first_suitable(lowest, grade else mixed_grade(place, size), unused, to_fill - place - 1)
+      else fail Refusal.out_of_numbers
     unused = apart_from(made.recipe, unused)
     chosen.push(made)
   }
 
+  if ending is some(made) { chosen.push(made) }
   chosen
 }
 

@@ -2,7 +2,7 @@ import cli
 import io
 import ./answer_sheet
 import ./binding
-import ./book { BookSize }
+import ./book { BookSize, Refusal }
 import ./edition { Edition, Number }
 import ./hints { Level }
 import ./maker { Grade }
@@ -71,14 +71,12 @@ fn sheet_name(made: Edition, kind: Str) -> Text {
   "geese-{made.number}-{made.grade.name}-{kind}.svg"
 }
 
-type OutOfNumbers {}
-
 fn save_book(folder: Path, wanted: WantedBook) {
-  // A book that can't be filled leaves nothing behind.
-  claim if fails OutOfNumbers(_) { io.make_folders never called and io.save never called }
+  // A book that's refused leaves nothing behind.
+  claim if fails Refusal(_) { io.make_folders never called and io.save never called }
 
   from = wanted.from else random_number()
-  chosen = book.choose(from, wanted.size, wanted.grade) else fail OutOfNumbers {}
+  chosen = book.choose(from, wanted.size, wanted.grade)
   stem = "geese-book-{from}-{wanted.size}-{wanted.grade?.name else "mixed"}"
   (puzzles_name, answers_name) = ("{stem}-puzzles.html", "{stem}-answers.html")
   io.make_folders(folder)
@@ -117,7 +115,11 @@ fn main() -> u8 {
   command = cli.read<Command>("geese") catch e { return cli.report(e) }
   run(command) catch e {
     return match e {
-      OutOfNumbers(_) => io.report(2, "geese: the numbers run out before the book is full")
+      Refusal(:out_of_numbers) => io.report(2, "geese: the numbers run out before the book is full")
+      Refusal(:last_not_stubborn(number, grade)) => io.report(
+        2,
+        "geese: --last: No. {number} can't end a book at {grade.name}, since shortcuts give its note away (it has no stubborn word); try another number or grade",
+      )
       io.Error(reason) => io.report(1, "geese: {reason}")
     }
   }
