@@ -27,6 +27,7 @@ data WantedBook {
   from: Number?,                   // the lowest number to use; a random one if it's left out
   size: BookSize = book.max_size,  // how many puzzles
   grade: Grade?,                   // the grade of them all; a mixture if it's left out
+  last: Number?,                   // a number to end the book with, which counts toward the size
 }
 
 // Both are required, or it would be too easy to get the answer to another puzzle.
@@ -76,8 +77,9 @@ fn save_book(folder: Path, wanted: WantedBook) {
   claim if fails Refusal(_) { io.make_folders never called and io.save never called }
 
   from = wanted.from else random_number()
-  chosen = book.choose(from, wanted.size, wanted.grade)
-  stem = "geese-book-{from}-{wanted.size}-{wanted.grade?.name else "mixed"}"
+  chosen = book.choose(from, wanted.size, wanted.grade, wanted.last)
+  var stem = "geese-book-{from}-{wanted.size}-{wanted.grade?.name else "mixed"}"
+  if wanted.last is some(number) { stem.add("-last-{number}") }
   (puzzles_name, answers_name) = ("{stem}-puzzles.html", "{stem}-answers.html")
   io.make_folders(folder)
   io.save("{folder}/{puzzles_name}", binding.puzzles(chosen))

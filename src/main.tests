@@ -130,6 +130,47 @@ test "book makes the folder, replaces older files, and reports the contents" wit
   })
 }
 
+test "a book with a chosen ending has it in both files, and leaves the ordinary book's alone"
+    with scenarios {
+  set_time_limit(120s)
+  chosen = [3, 6, 80].map(number => edition.make(number, :medium))
+  (ordinary, stem) = ("geese-book-2-3-medium", "geese-book-2-3-medium-last-80")
+  with_tool(() => {
+    for kind in ["puzzles", "answers"] { write_file("out/{ordinary}-{kind}.html", "ordinary") }
+    expect run_command("book out --from 2 --size 3 --grade medium --last 80") == CommandResult {
+      stdout: "1. No. 3, medium\n2. No. 6, medium\n3. No. 80, medium\nSaved {stem}-puzzles.html\nSaved {stem}-answers.html\n",
+    }
+
+    expect read_file("out/{stem}-puzzles.html") == binding.puzzles(chosen)
+    expect read_file("out/{stem}-answers.html") == binding.answers(chosen)
+    for kind in ["puzzles", "answers"] {
+      expect read_file("out/{ordinary}-{kind}.html") == "ordinary"
+    }
+  })
+}
+
+test "an ending that isn't a puzzle number, or can't end the book, is refused" with scenarios {
+  set_time_limit(120s)
+  (arguments, culprit) = each(
+    ("--from 1 --last 0", "--last"),
+    ("--from 1 --last -1", "--last"),
+    ("--from 1 --last eighty", "--last"),
+    ("--from 1 --last 9223372036854775808", "--last"),
+    ("--from 1 --last 80", "--last: No. 80 can't end a book at hard"),
+    ("--from 9223372036854775807 --size 3 --grade medium --last 80", "numbers run out"),
+  )
+  with_tool(() => {
+    refusal = run_command("book out {arguments}")
+    expect refusal.exit_code == 2 and refusal.stdout == "" and refusal.stderr.contains(culprit)
+  })
+}
+
+test "the help for book shows --last" with scenarios {
+  with_tool(() => {
+    expect run_command("book --help").stdout.contains("--last N")
+  })
+}
+
 test "a random book is named for the start that makes it again" with scenarios {
   set_time_limit(120s)
   with_tool(() => {
