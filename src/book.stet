@@ -43,6 +43,12 @@ pub fn choose(from: Number, size: BookSize, grade: Grade?, last: Number? = none)
     }
   }
 
+  // A chosen number is turned down only for want of a stubborn word.
+  claim if fails Refusal(:last_not_stubborn(_, _)) {
+    last is some(number)
+      and not has_stubborn_word(edition.make(number, grade else mixed_grade(size - 1, size)))
+  }
+
   var chosen = List<Edition>(), unused = copy cookbook.recipes
 
   // The ending is made first, so that the other places leave it its dish and its note.
@@ -58,6 +64,15 @@ pub fn choose(from: Number, size: BookSize, grade: Grade?, last: Number? = none)
       every recipe in unused {
         recipe.dish != made.recipe.dish and recipe.note != made.recipe.note
       }
+    }
+
+    invariant if ending is some(end) {
+      (every recipe in unused {
+        recipe.dish != end.recipe.dish and recipe.note != end.recipe.note
+      })
+        and every made in chosen {
+          made.recipe.dish != end.recipe.dish and made.recipe.note != end.recipe.note
+        }
     }
 
     lowest = if chosen.last() is some(previous) {

@@ -76,6 +76,10 @@ fn save_book(folder: Path, wanted: WantedBook) {
   // A book that's refused leaves nothing behind.
   claim if fails Refusal(_) { io.make_folders never called and io.save never called }
 
+  // Both files are bound with the chosen number last.
+  claim before binding.puzzles(bound) { wanted.last is none or bound.last()?.number == wanted.last }
+  claim before binding.answers(bound) { wanted.last is none or bound.last()?.number == wanted.last }
+
   from = wanted.from else random_number()
   chosen = book.choose(from, wanted.size, wanted.grade, wanted.last)
   var stem = "geese-book-{from}-{wanted.size}-{wanted.grade?.name else "mixed"}"
