@@ -14,6 +14,7 @@ and read the note that she wrote at the bottom.
     tmp/geese hint --number 482 --grade easy      # a hint; --level 2 and --level 3 say more
     tmp/geese book tmp/gift                       # a book of eight and its answers, as HTML
     tmp/geese book tmp/gift --from 2 --size 3 --grade medium
+    tmp/geese book tmp/gift --last 482            # a book that ends with No. 482
 
 Print the sheets from a browser. They fit A4 and US Letter. The answer sheet has her dish in halftone
 dots, the recipe, the note and the reasoning. There are 8 dishes, 12 notes and 13 translators.
@@ -27,11 +28,17 @@ over numbers that would repeat a dish or a note, and those whose note has no *st
 the shortcuts in NOTES.md don't give away. One file has the cover, the puzzles and a page of hints, and
 the other has the answers. Print each from a browser in one go. Making a book takes a few seconds.
 
+`--last N` ends the book with No. N, at the grade that the last place has anyway. It counts toward the
+size, and may be below the start or far above it. The other places leave it its dish and its note, and
+both files' names get `-last-N`. Its note needs a stubborn word like any other in a book, and about half
+of all puzzles have none, so those are refused. Another grade may do: No. 80 can't end a book at hard,
+but `--last 80 --grade medium` works.
+
 The first hint lists the words to try, the second is the first step of the reasoning, and the third
 says who came first.
 
-The exit code is 2 for a wrong command line or a book that runs out of numbers, and 1 if the output
-couldn't be written.
+The exit code is 2 for a wrong command line, a book that runs out of numbers or a `--last` that's
+refused, and 1 if the output couldn't be written.
 
 ## How sure it is
 **Proved,** for every number and grade that gets a puzzle:
@@ -50,13 +57,15 @@ and `book` write no file after they've begun their report, so a report that can'
 no sheet.
 
 **Proved,** for every book that gets filled:
-- It has as many puzzles as you asked for. Their numbers rise, and none is below the start.
+- It has as many puzzles as you asked for. If you gave `--last`, that number is last among the puzzles
+  that each file is made from. The other numbers rise, and none of them is below the start.
 - No dish or note comes twice.
 - Each puzzle is the one that its number and grade give on their own, so all of the above holds of it.
   If you gave a grade, they all have it.
 - Each note passes the program's test for a stubborn word. That test itself is only tested.
 
-A book that runs out of numbers is proved to save nothing, and to make no folder.
+A book that runs out of numbers, or whose `--last` has no stubborn word, is proved to save nothing, and
+to make no folder. A `--last` is only refused for that reason if it does fail the program's test.
 
 **Where the proofs stop.** They're about the puzzle as the program holds it, and take its idea of what
 a card does as given. They say nothing of the printed words or the sheets. Nor do they rule out that
@@ -83,10 +92,12 @@ were mistyped or a count overflowed. (The largest in a recipe is 50.)
 - That a card's sentence names no swap that the card leaves out, and that its pairs are printed by
   their spelling alone. Random cards of every translator are read back from the text and the sheet.
 - That a number keeps its puzzle. The answers to Nos. 1 to 20 are pinned at every grade.
-- That a book takes the lowest numbers that suit, and shares out its grades. The owner's four books are
-  pinned, 60 easy ones are compared with a slow model, and the shares are checked at every size.
+- That a book takes the lowest numbers that suit, and shares out its grades. The owner's ten books are
+  pinned, 120 easy ones are compared with a slow model, half of them with `--last`, and the shares are
+  checked at every size.
 - Which words are stubborn, on cards written by hand for each part of the rule.
-- That a book gets filled. Every recipe has a stubborn word at every grade, by No. 1,000.
+- That a book gets filled. Every recipe has a stubborn word at every grade, by No. 1,000, and leaves
+  enough other recipes to fill a book that it ends.
 - That hints are true, and give no dish, note or whole order. For 45 puzzles they're compared with the
   printed answer, and for 45 more they're searched for what they mustn't say. So is the cover.
 - That a book's files hold the very sheets that `save` draws, and that the cover and the hints fit,
