@@ -56,21 +56,25 @@ solution runs on every puzzle, and it's proved never to refuse what the search p
 and `book` write no file after they've begun their report, so a report that can't be printed costs you
 no sheet.
 
-**Proved,** for every book that gets filled:
-- It has as many puzzles as you asked for. If you gave `--last`, that number is last among the puzzles
-  that each file is made from. The other numbers rise, and none of them is below the start.
+**Proved,** of the puzzles that are chosen for a book:
+- There are as many as you asked for. If you gave `--last`, that number comes last. The other numbers
+  rise, and none of them is below the start.
 - No dish or note comes twice.
-- Each puzzle is the one that its number and grade give on their own, so all of the above holds of it.
-  If you gave a grade, they all have it.
-- Each note passes the program's test for a stubborn word. That test itself is only tested.
+- Each is the puzzle that its number and grade give on their own, so all of the above holds of it. If
+  you gave a grade, they all have it.
+- Each note has a stubborn word, as the program judges it. That it judges rightly is only tested.
 
-A book that runs out of numbers, or whose `--last` has no stubborn word, is proved to save nothing, and
-to make no folder. A `--last` is only refused for that reason if it does fail the program's test.
+It's also proved that a refused book saves nothing and makes no folder, and that a `--last` is never
+said to lack a stubborn word when the program can find one.
 
-**Where the proofs stop.** They're about the puzzle as the program holds it, and take its idea of what
-a card does as given. They say nothing of the printed words or the sheets. Nor do they rule out that
-the program stops with a panic and no puzzle, as it would if the search ran out of attempts, a recipe
-were mistyped or a count overflowed. (The largest in a recipe is 50.)
+**Where the proofs stop.** They're about the puzzles as the program holds them, and they trust the code
+that carries out a card's swaps and sums. They say nothing of the printed words or the sheets. So it's
+only tested that a command passes on the options that you typed, and prints or saves the puzzles that
+were made from them.
+
+Nor is it proved that you get a puzzle or a book. The program would stop with a panic if the search ran
+out of attempts, a recipe were mistyped or a count overflowed. (The largest in a recipe is 50.) And no
+proof rules out that `book` tries numbers without end, or says too soon that they've run out.
 
 **Only tested:**
 - That no shorter chain gets to the order, and that the words printed match the puzzle that was proved.
