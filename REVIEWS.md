@@ -32,3 +32,48 @@
   a link; a file, folder or link in the way; six runs into one folder at once; a write cut short; and a
   full or closed output. Each either worked or gave a message and the right exit code, and no earlier
   file was damaged.
+
+## 2027-01-07, a second look at the same code (5f5c9de)
+**No bug was found.** The two questions above are still open.
+
+### For the owner to decide
+1. **Two cards speak of the kitchen, and "kitchen" is a marked word in one note.** In No. 42, easy, the
+   note walks home to "kitchen" and then meets Agnes, who "Confuses the kitchen with the sewing room."
+   Her card doesn't list that swap. A solver who believes her sentence gets "Remember me when the sewing
+   room is warm", which makes sense, so nothing warns them. Ivo, who "Cannot tell a kitchen from a concert
+   hall", does the same in No. 10, easy. The word passes one of them in 1,226 of 18,000 puzzles. It's like
+   Agnes's eggs, and rule 8 could be read to forbid it, but her sentence is the one that you asked for.
+   Should they have other sentences where "kitchen" could come up?
+2. **The sheets only fit in a font as narrow as Times.** They name Times New Roman, Liberation Serif and
+   Times, and carry no font of their own. With only the DejaVu fonts on hand, Chromium draws the page of
+   No. 7, hard, with the story and the rules cut off at the right edge, and the cards' pairs printed over
+   one another. README.md names no font. Is it enough to say that one is needed, or should the sheets fit
+   without it?
+3. **A single sheet can print with a blank second page.** On US Letter with margins of 4 or 10 mm, both
+   SVG sheets of No. 7, hard, take two pages. Nothing on the puzzle page is cut off. They take one on A4,
+   and with their own setting of no margins. NOTES.md promises shrinking to fit only for books. Should
+   `save` promise it too?
+4. **A few lines are wrong without being nonsense.** NOTES.md says that every line has some. Line 8 of
+   No. 4428, easy, is "Sprinkle some sugar on top, and serve warm", which is word for word a line of her
+   pancakes, though here it stands for salt on soup. That happens in 27 of 18,000 puzzles, and others
+   have lines such as "Brush with butter while still cold". They all walk home. Is a changed word enough?
+
+### What was tried
+- **Patterns across puzzles.** Nos. 1,001 to 7,000 were read at every grade, 18,000 in all. In each, only
+  the answer's order fits, and the first translator's card stands about equally often in each place.
+  Just two have the same order and lines, Nos. 3922 and 4486 at medium, and no book could hold both.
+  In 11, such as No. 1310, easy, Lotte says "anything hollow" though a wrong order would bring her
+  bagpipes. That takes the original of a line that isn't remembered, so no solver would meet them.
+- **Older builds.** 300 answers, for numbers beyond the pinned ones, are the same as in the first
+  finished version (7703158). 32 books, one of each size and grade, are byte for byte the same as before
+  `--last` (3f83b8c).
+- **Slow books.** Every recipe has a stubborn word in about a quarter or more of its puzzles, at every
+  grade, so none holds a book up for long. Of 240 books of eight, 160 of them all hard, the slowest took
+  10 s and the median 4 s, with four running at once.
+- **What the paper shows.** A book's cover, two of its puzzle pages, its hints and all eight dishes were
+  looked at in the PDFs that Chromium prints. The pictures look muddy in its PDF viewer when zoomed out,
+  but the one that was enlarged is right at a printer's resolution. No other browser was tried.
+- **The command line and its surroundings.** Repeated, joined and misspelled options; folders with `..`,
+  a newline or bytes that aren't UTF-8; a pipe in a sheet's place; a deleted working folder; an empty
+  environment and a single core. Each worked or gave a message and the right exit code. Forty runs at
+  once drew forty different random puzzles.
