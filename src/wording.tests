@@ -77,6 +77,42 @@ test "two words of a kind that a card's sentence names together are a pair on th
   }
 }
 
+// The words that could be handed to this translator, in any puzzle and any order.
+fn words_that_reach(translator: Translator) -> Set<Word> {
+  phrases = cookbook.recipes.flat_map(recipe => recipe.lines()).flat_map(line => line.phrases)
+  var found = Set<Word>()
+  for start in Set.of(phrases) {
+    for journey in journeys(start) {
+      if journey.hands.size == 6 or journey.hands.has(translator) { continue }
+      _ = found.add(journey.end.word)
+    }
+  }
+
+  found
+}
+
+// These have a marked word in them, but don't say that it's mistaken for anything. That was judged
+// by hand, and any other use of a marked word counts as naming a swap.
+const figures_of_speech: List<Text> = ["kitchen work", "good manners", "through the wall"]
+
+test "a sentence names a word that could reach its translator only as part of a swap on the card" {
+  (translator, medium) = (each(Translator.all), each(Medium.all))
+  within_reach = words_that_reach(translator)
+  var rng = random.new(4)
+  for _ in 0..30 {
+    reading = read_card(random_card(translator, edit rng), medium)
+    var said = reading.sentence.replace(",", "")
+    for figure in figures_of_speech { said = said.replace(figure, "") }
+    named = words_named_in(said)
+    listed = reading.pairs
+      .map(((left, right)) => [word_named(left), word_named(right)])
+      .filter(pair => pair.all(word => named.has(word)))
+    for word in named {
+      expect not within_reach.has(word) or listed.any(pair => pair.has(word))
+    }
+  }
+}
+
 // Everything that could have a number, as a solver would class it. This isn't taken from the
 // translators' lists, since it's there to show what they leave out.
 const classes: List<(Text, Text)> = [
