@@ -15,6 +15,8 @@
 6. The puzzle page doesn't give away the order, the dish or the note.
 7. An answer sheet belongs to the puzzle with the same number and grade, whenever I print it.
 8. If a card's sentence says that one named word is confused with another, the card lists that swap.
+   Nor does a sentence name any swap of a word that could reach that translator, unless the card
+   lists it.
 9. The side that a word stands on, and a pair's place on its card, tell me nothing but how the words
    are spelled.
 10. If a card's sentence says that anything of some class is miscounted, the card leaves out no word
@@ -42,8 +44,10 @@
 - The recipes give no oven heat or spoon size.
 - A card lists at most twelve entries, and only words that could come up in its recipe. It's the whole
   truth for its puzzle, though the same translator may have other words in another.
-- Agnes's sentence is "Confuses eggs with buttons, and the kitchen with the sewing room." if her card
-  lists that swap, and otherwise "Confuses the kitchen with the sewing room."
+- Agnes's sentence is "Confuses eggs with buttons, and cooking with sewing." if her card lists that
+  swap, and otherwise "Confuses cooking with sewing." Ivo's is "Cannot tell cooking from music."
+- Dorian's "kitchen work" and "good manners", Edda's "through the wall", Hollis's "anything that
+  pours" and Lotte's "Adds one" have marked words in them, but name no swap of those words.
 - Lotte's sentence ends "anything hollow", unless a bagpipe, banjo, castanet, crown or piccolo could
   come up with a number. She leaves those alone, so then it ends "just these hollow things".
 - A pair has its alphabetically earlier side on the left, and a card's pairs go by their left sides.

@@ -93,8 +93,9 @@ proof rules out that `book` tries numbers without end, or says too soon that the
 - The pictures, and that each answer sheet has its own dish's.
 - That a card which miscounts "anything hollow", or whatever has wings or four legs, leaves out no such
   word that could reach it. Which words those are was judged by hand.
-- That a card's sentence names no swap that the card leaves out, and that its pairs are printed by
-  their spelling alone. Random cards of every translator are read back from the text and the sheet.
+- That a card's sentence names no swap that the card leaves out, of any word that could reach it, and
+  that its pairs are printed by their spelling alone. Random cards of every translator are read back
+  from the text and the sheet. Which phrases are mere figures of speech was judged by hand.
 - That a number keeps its puzzle. The answers to Nos. 1 to 20 are pinned at every grade.
 - That a book takes the lowest numbers that suit, and shares out its grades. The owner's ten books are
   pinned, 120 easy ones are compared with a slow model, half of them with `--last`, and the shares are

@@ -383,9 +383,9 @@ test "the stranger notices each kind of flaw in an answer" {
 
 test "Agnes speaks of eggs and buttons only when her card swaps them" {
   (number, grade, sentence) = each(
-    (92, Grade.easy, "Confuses the kitchen with the sewing room."),
-    (46, Grade.easy, "Confuses the kitchen with the sewing room."),
-    (2, Grade.medium, "Confuses eggs with buttons, and the kitchen with the sewing room."),
+    (92, Grade.easy, "Confuses cooking with sewing."),
+    (46, Grade.easy, "Confuses cooking with sewing."),
+    (2, Grade.medium, "Confuses eggs with buttons, and cooking with sewing."),
   )
   page = puzzle_text(edition.make(number, grade).puzzle, number, grade)
   expect page.contains("A: Agnes Ploom, who writes Hemmish\n   {sentence}\n")

@@ -6,7 +6,7 @@ import ./words { Word }
 // No two names have the same initial, since solvers write just that. A habit names no
 // particular swap, because a card may leave that one out.
 pub table Translator | full_name: Str | language: Str     | habit: Str {
-  agnes              | "Agnes Ploom"  | "Hemmish"         | "Confuses the kitchen with the sewing room."
+  agnes              | "Agnes Ploom"  | "Hemmish"         | "Confuses cooking with sewing."
   bertil             | "Bertil Quill" | "High Ovolese"    | "Turns anything round into a bird, and birds into round things."
   cosima             | "Cosima Twyce" | "Dittonian"       | "Doubles the number of whatever has wings."
   dorian             | "Dorian Pell"  | "Court Pardonese" | "Cannot tell kitchen work from good manners."
@@ -14,7 +14,7 @@ pub table Translator | full_name: Str | language: Str     | habit: Str {
   fergus             | "Fergus Keel"  | "Old Brinish"     | "Has been at sea so long that he mixes it up with the land."
   greta              | "Greta Nott"   | "Contrarian"      | "Says the opposite, with great confidence."
   hollis             | "Hollis Gale"  | "Drizzlandic"     | "Mistakes anything that pours for the weather, and the reverse."
-  ivo                | "Ivo Tremolo"  | "Oompahric"       | "Cannot tell a kitchen from a concert hall."
+  ivo                | "Ivo Tremolo"  | "Oompahric"       | "Cannot tell cooking from music."
   juniper            | "Juniper Voss" | "Upper Snootch"   | "Promotes whatever is humble, and humbles whatever is grand."
   kasimir            | "Kasimir Byre" | "Mooravian"       | "Takes anything with a handle for a farm animal, and the reverse."
   lotte              | "Lotte Moor"   | "Extravian"       | "Adds one, for luck, to the number of anything hollow."

@@ -35,7 +35,7 @@ pub table promise(grade: Grade) -> Str {
 // The sentence on one of this puzzle's cards. It promises no change that the card leaves out.
 pub fn sentence(given: Puzzle, card: Card) -> Text {
   if card.translator is :agnes and card.failing.apply(Phrase { word: :egg }).word is :button {
-    return "Confuses eggs with buttons, and the kitchen with the sewing room."
+    return "Confuses eggs with buttons, and cooking with sewing."
   }
 
   if card.translator is :lotte and counted_words(given).any(word => overlooked_by_lotte.has(word)) {

@@ -93,7 +93,13 @@ fn words_that_reach(translator: Translator) -> Set<Word> {
 
 // These have a marked word in them, but don't say that it's mistaken for anything. That was judged
 // by hand, and any other use of a marked word counts as naming a swap.
-const figures_of_speech: List<Text> = ["kitchen work", "good manners", "through the wall"]
+const figures_of_speech: List<Text> = [
+  "kitchen work",
+  "good manners",
+  "through the wall",
+  "anything that pours",
+  "Adds one",
+]
 
 test "a sentence names a word that could reach its translator only as part of a swap on the card" {
   (translator, medium) = (each(Translator.all), each(Medium.all))

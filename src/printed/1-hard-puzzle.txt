@@ -14,7 +14,7 @@ what it turns into (three people at most), and try them in each order.
 
 THE TRANSLATORS
 I: Ivo Tremolo, who writes Oompahric
-   Cannot tell a kitchen from a concert hall.
+   Cannot tell cooking from music.
      a diva ↔ a mermaid       bell ↔ thimble           bucket ↔ trombone
      butter ↔ rosin           carrot ↔ flute           fry ↔ rehearse
      hum ↔ simmer             last ↔ shrill            loud ↔ warm
@@ -26,7 +26,7 @@ F: Fergus Keel, who writes Old Brinish
      damp ↔ warm              grog ↔ water             oar ↔ spoon
      plunder ↔ share          salt ↔ seaweed           simmer ↔ sink
 A: Agnes Ploom, who writes Hemmish
-   Confuses the kitchen with the sewing room.
+   Confuses cooking with sewing.
      butter ↔ velvet          carrot ↔ sock            cup ↔ thimble
      duck ↔ mitten            hat ↔ pot                inch ↔ minute
      needle ↔ spoon           peel ↔ unbutton          soft ↔ woolly

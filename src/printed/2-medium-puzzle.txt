@@ -14,7 +14,7 @@ what it turns into (three people at most), and try them in each order.
 
 THE TRANSLATORS
 I: Ivo Tremolo, who writes Oompahric
-   Cannot tell a kitchen from a concert hall.
+   Cannot tell cooking from music.
      beat ↔ conduct           bell ↔ thimble           compose ↔ knit
      cymbal ↔ plate           hail ↔ percussion        minute ↔ waltz
      play ↔ use               pluck ↔ slice            pour ↔ serenade
@@ -25,7 +25,7 @@ J: Juniper Voss, who writes Upper Snootch
      ermine ↔ lace            good ↔ royal             marble ↔ snow
      reward ↔ thank           the bishop ↔ the tailor
 A: Agnes Ploom, who writes Hemmish
-   Confuses eggs with buttons, and the kitchen with the sewing room.
+   Confuses eggs with buttons, and cooking with sewing.
      bake ↔ iron              butter ↔ velvet          button ↔ egg
      cup ↔ thimble            flour ↔ lace             knit ↔ stir
      needle ↔ spoon           oven ↔ wardrobe          the tailor ↔ yourself

@@ -32,12 +32,12 @@ D: Dorian Pell, who writes Court Pardonese
      add ↔ welcome            apologize to ↔ preheat   beat ↔ forgive
      congratulate ↔ fry       excuse ↔ peel            pluck ↔ tickle
 I: Ivo Tremolo, who writes Oompahric
-   Cannot tell a kitchen from a concert hall.
+   Cannot tell cooking from music.
      banjo ↔ pan              beat ↔ conduct           butter ↔ rosin
      castanet ↔ slipper       fry ↔ rehearse           jazzy ↔ wicked
      minute ↔ waltz           pluck ↔ slice            pour ↔ serenade
 A: Agnes Ploom, who writes Hemmish
-   Confuses the kitchen with the sewing room.
+   Confuses cooking with sewing.
      bake ↔ iron              butter ↔ velvet          darn ↔ knead
      dough ↔ wool             oven ↔ wardrobe          pan ↔ slipper
      peel ↔ unbutton          soft ↔ woolly

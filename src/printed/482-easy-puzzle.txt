@@ -14,7 +14,7 @@ what it turns into (three people at most), and try them in each order.
 
 THE TRANSLATORS
 I: Ivo Tremolo, who writes Oompahric
-   Cannot tell a kitchen from a concert hall.
+   Cannot tell cooking from music.
      banjo ↔ pan              cymbal ↔ plate           jazz ↔ sugar
      minute ↔ waltz           play ↔ use               pluck ↔ slice
      pour ↔ serenade          the admiral ↔ the maestro

@@ -30,12 +30,12 @@ D: Dorian Pell, who writes Court Pardonese
      add ↔ welcome            admire ↔ hurry           apologize to ↔ preheat
      bake ↔ thank             embrace ↔ knead          iron ↔ visit
 A: Agnes Ploom, who writes Hemmish
-   Confuses the kitchen with the sewing room.
+   Confuses cooking with sewing.
      bake ↔ iron              cup ↔ thimble            darn ↔ knead
      dough ↔ wool             flour ↔ lace             golden ↔ striped
      knit ↔ stir              the tailor ↔ yourself    tight ↔ warm
 I: Ivo Tremolo, who writes Oompahric
-   Cannot tell a kitchen from a concert hall.
+   Cannot tell cooking from music.
      bell ↔ thimble           minute ↔ waltz
 
 IN THE NEWSPAPER
