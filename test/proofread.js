@@ -1,5 +1,6 @@
 // Runs in a browser, on a page of sheets. It measures their type in whatever font the browser found,
-// and replaces the page with a line for each fault. Lengths are in a sheet's own units.
+// and replaces the page with a line for each fault. Lengths are in a sheet's own units. The page
+// sets `narrowest` and `widest`, which say how far a row may be from its font's own width.
 const margins = { left: 130, right: 1970, top: 50, bottom: 2740 };
 
 // A slanted letter leans out of its place a little, and a browser rounds what it measures.
@@ -19,11 +20,12 @@ function place(shape) {
 function read(row) {
   const baseline = row.y.baseVal[0].value;
   const first = row.getExtentOfChar(0), last = row.getExtentOfChar(row.getNumberOfChars() - 1);
-  const found = { left: first.x, right: last.x + last.width, top: baseline, bottom: baseline };
+  const found = { left: first.x, right: last.x + last.width, top: baseline, bottom: baseline, natural: 0 };
   for (const piece of row.childNodes) {
     const style = getComputedStyle(piece instanceof Element ? piece : row);
     pen.font = `${style.fontStyle} ${style.fontWeight} 1000px ${style.fontFamily}`;
     const ink = pen.measureText(piece.textContent), scale = parseFloat(style.fontSize) / 1000;
+    found.natural += ink.width * scale;
     found.top = Math.min(found.top, baseline - ink.actualBoundingBoxAscent * scale);
     found.bottom = Math.max(found.bottom, baseline + ink.actualBoundingBoxDescent * scale);
   }
@@ -38,6 +40,8 @@ const holds = (outer, inner) =>
   outer.top <= inner.top && inner.bottom <= outer.bottom;
 
 function faultsOn(sheet) {
+  // A screen rounds each letter's width to whole pixels, so this gives it as many as a printer has.
+  sheet.style = "width: 21000px; height: auto";
   const all = (kinds) => [...sheet.querySelectorAll(`:scope > :is(${kinds})`)];
   const boxes = all("rect, polygon, circle").map(place), drawings = all("g, path").map(place);
   const rows = [...sheet.querySelectorAll("text")], extents = rows.map(read);
@@ -46,6 +50,8 @@ function faultsOn(sheet) {
     boxes.some((box) => meets(box, row) && !holds(box, row)) && "crosses the edge of a box",
     drawings.some((drawing) => meets(drawing, row)) && "runs into a drawing",
     extents.slice(0, at).some((other) => meets(other, row)) && "runs into other type",
+    row.right - row.left < row.natural * narrowest - slack && "is squeezed",
+    row.right - row.left > row.natural * widest + slack && "is stretched",
   ].filter(Boolean).map((fault) => `"${rows[at].textContent}" ${fault}`));
 }
 
