@@ -27,6 +27,8 @@
     is the one that its number and grade have always given.
 14. A book saved with `--last N` ends with No. N, and its page and answer sheet are the ones that `save`
     draws for that number and grade.
+15. Every sheet prints whole on one page, with no type cut off or printed over, in Times, Liberation
+    Serif or the DejaVu fonts.
 
 ## Other rules
 - Every confusion runs both ways: whoever turns an egg into a goose also turns a goose into an egg.
@@ -57,6 +59,8 @@
 - The three grades of one number are unrelated puzzles. A random number is from 1 to 99,999.
 - The search gives up after a million attempts, and the program then stops with a message and exit
   code 101. No number is known to need that many.
+- A row of type is as wide in any font as it is in Times, so a wider font's letters are narrowed. It
+  stays inside its margins and its box, and clear of other type and the geese.
 - A number too long for the space beside the geese is printed in smaller type.
 - `answer` needs both the number and the grade.
 - `save` makes its folder, and replaces sheets of the same number and grade, which it names like

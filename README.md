@@ -19,6 +19,10 @@ and read the note that she wrote at the bottom.
 Print the sheets from a browser. They fit A4 and US Letter. The answer sheet has her dish in halftone
 dots, the recipe, the note and the reasoning. There are 8 dishes, 12 notes and 13 translators.
 
+The sheets look best in Times New Roman, Liberation Serif or Times, and any wider font is narrowed to
+fit. Liberation Serif, DejaVu Serif and DejaVu Sans have been tried, in Chromium. The two Times fonts
+haven't, but Liberation Serif is made to have their widths.
+
 A step of reasoning takes one remembered word and tries the orders of the two or three translators
 who could touch it. The grade is how many steps have to build on one another: one for `easy` (the
 default), two for `medium` and three for `hard`.
@@ -85,9 +89,11 @@ proof rules out that `book` tries numbers without end, or says too soon that the
 - That the search finds a puzzle. Every recipe is tried at every grade from five seeds, four of them
   with a tenth of the attempts that it's allowed, and so are generated numbers.
 - That the saved page says what the text does, with just the marked words in bold.
-- That the type fits, by the program's own estimate of its width. Both sheets are read back at every
+- That the type fits, by the width that the sheet gives each row. Both sheets are read back at every
   grade. So are the worst cases: the longest nonsense for each line, the most and longest steps, the
   longest walks home and the largest number.
+- That it fits in real fonts, with its letters in shape. Chromium, if it and the fonts are installed,
+  measures 38 sheets of every kind with only Liberation Serif, only DejaVu, and only DejaVu Sans.
 - That the puzzle page doesn't print the dish's title or the note, and that every line has nonsense in
   it. Some notes can still be worked out without the order, as NOTES.md says.
 - The pictures, and that each answer sheet has its own dish's.

@@ -58,6 +58,7 @@ fn geese_in_a_bowl(x: Int, y: Int) -> Html {
 fn table_of(contents: [(Number, Grade)]) -> Html {
   (from, to, pitch) = (middle - 450, middle + 490, 78)
   style = Style { size: 50 }
+  grade_style = Style { ..style, is_italic: true, align: :end }
   top = 1790 + (book.max_size - contents.size) * pitch / 2
   var parts: List<Html> = [
     paper.text(middle, top, Style { size: 56, is_bold: true, align: :middle }, "Contents"),
@@ -67,12 +68,12 @@ fn table_of(contents: [(Number, Grade)]) -> Html {
     y = top + 105 + at * pitch
     name = "No. {number}"
     dots_from = from + 55 + paper.measure(name, style)
-    dots_to = to - 25 - paper.measure(grade.name, style)
+    dots_to = to - 25 - paper.measure(grade.name, grade_style)
     parts.extend([
       paper.text(from, y, Style { ..style, is_bold: true, align: :end, color: red }, "{at + 1}."),
       paper.text(from + 30, y, style, name),
       "<path d='M{dots_from} {y}H{dots_to}' stroke='#a39c8c' stroke-width='5' stroke-linecap='round' stroke-dasharray='0 20'/>\n",
-      paper.text(to, y, Style { ..style, is_italic: true, align: :end }, grade.name),
+      paper.text(to, y, grade_style, grade.name),
     ])
   }
 

@@ -2,6 +2,7 @@
 import markup
 import unicode/wrapping
 import ./lines { Line }
+import ./times
 
 // The width of A4 and the height of US Letter, so that a sheet fits on either.
 pub const width = 2100
@@ -19,48 +20,42 @@ pub data Style {
   color: Str = "#221c18",
 }
 
-// The widths of a to z in Times, in thousandths of the type size.
-const letter_widths = [
-  444, 500, 444, 500, 444, 333, 500, 500, 278, 278, 500, 278, 778, 500, 500, 500, 500, 333, 389,
-  278, 500, 500, 722, 500, 500, 444,
-]
+// How wide the text is in Times. It's set to that width in any other font too.
+pub fn measure(text: Str, style: Style) -> Int { fine_width(text, style).ceil_div(fine_units) }
 
-// An SVG file can't wrap its own text, so this estimates how wide it will be.
-pub fn measure(text: Str, style: Style) -> Int { fine_width(text, style) / fine_units }
+// Rounding each word of a row would change the row's width, so words are added up in these.
+const fine_units = 1000
 
-// Rounding each word of a row down would let the row run over, so wrapping counts in these.
-const fine_units = 100_000
-
+// The brackets around a phrase aren't printed.
 fn fine_width(text: Str, style: Style) -> Int {
   var total = 0
   for letter in text.chars {
-    total += match letter {
-      'a'..='z' => letter_widths[Int(letter) - Int('a')]
-      'A'..='Z' => 720
-      ' ' | '\u{a0}' | '.' | ',' => 250
-      '↔' | '→' => 1050
-      '[' | ']' => 0
-      else => 520
-    }
+    if letter is '[' | ']' { continue }
+    total += times.width(letter, style.is_bold, style.is_italic)
   }
 
-  total * style.size * (if style.is_bold { 110 } else { 102 })
+  total * style.size
 }
 
 pub fn wrap(text: Str, style: Style, room: Int) -> List<Text> {
   wrapping.at_spaces(text, F64(room * fine_units), words => F64(fine_width(words, style)))
 }
 
-fn styled(x: Int, y: Int, style: Style, content: Html) -> Html {
+// An SVG file can't wrap its own text, and can't know which font it will get. So each row says how
+// wide it is in Times, in fine units, and a browser narrows any wider font to match.
+fn styled(x: Int, y: Int, style: Style, across: Int, content: Html) -> Html {
+  length = (F64(across) / F64(fine_units)).to_fixed(1)
   weight = if style.is_bold { "bold" } else { "normal" }
   slant = if style.is_italic { "italic" } else { "normal" }
   """
-    <text x="{x}" y="{y}" font-size="{style.size}" font-weight="{weight}" font-style="{slant}" text-anchor="{style.align.name}" fill="{style.color}">{content}</text>
+    <text x="{x}" y="{y}" font-size="{style.size}" font-weight="{weight}" font-style="{slant}" text-anchor="{style.align.name}" fill="{style.color}" textLength="{length}" lengthAdjust="spacingAndGlyphs">{content}</text>
 
     """
 }
 
-pub fn text(x: Int, y: Int, style: Style, words: Str) -> Html { styled(x, y, style, "{words}") }
+pub fn text(x: Int, y: Int, style: Style, words: Str) -> Html {
+  styled(x, y, style, fine_width(words, style), "{words}")
+}
 
 // Sets a paragraph, and moves y down to the line after it.
 pub fn paragraph(x: Int, edit y: Int, room: Int, style: Style, words: Str) -> Html {
@@ -85,16 +80,19 @@ pub fn recipe_line(x: Int, y: Int, room: Int, style: Style, line: Line) -> Html 
   rows = recipe_rows(line, style.size, room)
   var set = List<Html>()
   for at, row in rows {
-    var pieces = List<Html>()
+    var pieces = List<Html>(), across = 0
     for stretch in row.split('[') {
       if stretch.cut(']') is (phrase, some(after)) {
         pieces.push("<tspan font-weight='bold'>{phrase}</tspan>{after}")
+        across += fine_width(phrase, Style { ..style, is_bold: true }) + fine_width(after, style)
       } else {
         pieces.push("{stretch}")
+        across += fine_width(stretch, style)
       }
     }
 
-    set.push(styled(x, y + (2 * at + 1 - rows.size) * style.size * 11 / 20, style, "{pieces}"))
+    baseline = y + (2 * at + 1 - rows.size) * style.size * 11 / 20
+    set.push(styled(x, baseline, style, across, "{pieces}"))
   }
 
   "{set}"
@@ -145,7 +143,7 @@ pub fn sheet(title: Str, label: Str, remark: Str, body: [Html]) -> Html {
 
 pub fn plain_sheet(body: [Html]) -> Html {
   """
-    <svg xmlns="http://www.w3.org/2000/svg" width="210mm" height="279mm" viewBox="0 0 {width} {height}" font-family="'Times New Roman', 'Liberation Serif', Times, serif">
+    <svg xmlns="http://www.w3.org/2000/svg" width="210mm" height="279mm" viewBox="0 0 {width} {height}" font-family="'Times New Roman', 'Liberation Serif', Times, 'DejaVu Serif', serif">
     <rect width="{width}" height="{height}" fill="#fff"/>
     {body}</svg>
 

@@ -1,14 +1,16 @@
 // Reads the type on a saved sheet back from its SVG.
-import ./paper { Align, Style }
+import ./paper { Align }
 
 // A row of type. Brackets in `marked` show which of its words are bold.
-pub data Row { x: Int, y: Int, size: Int, align: Align, marked: Text }
+pub data Row { x: Int, y: Int, size: Int, width: Int, align: Align, marked: Text }
 
 fn attribute(tag: Str, name: Str) -> Str {
   (tag.cut_text(" {name}=\"").1 else panic("an attribute is missing")).cut('"').0
 }
 
-fn number(tag: Str, name: Str) -> Int { attribute(tag, name).to_int() else panic("not a number") }
+fn number(tag: Str, name: Str) -> Int {
+  attribute(tag, name).to_float()?.ceil().to_int() else panic("not a number")
+}
 
 pub fn rows_on(svg: Str) -> List<Row> {
   svg.split_text("<text").list()[1..].map(element => {
@@ -19,28 +21,24 @@ pub fn rows_on(svg: Str) -> List<Row> {
       x: number(tag, "x"),
       y: number(tag, "y"),
       size: number(tag, "font-size"),
+      width: number(tag, "textLength"),
       align: Align.from_name(attribute(tag, "text-anchor")) else panic("not an alignment"),
       marked: if attribute(tag, "font-weight") == "bold" { "[{words}]" } else { words },
     }
   })
 }
 
-// The paper that a row covers, by the program's own estimate of its width.
+// The paper that a row covers, in any font, since the sheet gives its width.
 pub data Extent { left: Int, right: Int, top: Int, bottom: Int }
 
 pub fn Row.extent(self) -> Extent {
-  var width = 0
-  for at, stretch in @marked.replace("]", "[").split('[').list() {
-    width += paper.measure(stretch, Style { size: @size, is_bold: at % 2 == 1 })
-  }
-
   left = match @align {
     :start => @x
-    :middle => @x - width / 2
-    :end => @x - width
+    :middle => @x - @width / 2
+    :end => @x - @width
   }
 
-  Extent { left, right: left + width, top: @y - @size * 7 / 10, bottom: @y + @size / 4 }
+  Extent { left, right: left + @width, top: @y - @size * 7 / 10, bottom: @y + @size / 4 }
 }
 
 fn Extent.meets(self, other: Extent) -> Bool {
@@ -67,7 +65,7 @@ pub fn misfits(rows: [Row]) -> List<Text> {
 }
 
 test "type that runs over the edge or into other type is noticed" {
-  row = Row { x: 1000, y: 1000, size: 30, align: :start, marked: "two [geese]" }
+  row = Row { x: 1000, y: 1000, size: 30, width: 122, align: :start, marked: "two [geese]" }
   expect misfits([row, Row { ..row, y: 1036 }, Row { ..row, align: :end }]).is_empty()
   for stray in [
     Row { ..row, x: paper.right - 100 },
