@@ -37,3 +37,9 @@ test "a full book fits in type of 7 points, with the largest numbers and the lon
   rows = rows_on(sheet(List.filled(book.max_size, made)).xml())
   expect misfits(rows).is_empty() and rows.all(row => row.size >= 25)
 }
+
+test "the hints for one number at two grades are labeled with their grades" {
+  said = words_on(sheet(book.choose(1, 2, none, last: 1)).xml()).lines()
+  expect said.count(row => row == "1. No. 1, easy") == 3
+  expect said.count(row => row == "2. No. 1, medium") == 3
+}
