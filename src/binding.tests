@@ -1,3 +1,8 @@
+import random
+import ./hints
+import ./maker { Grade }
+import ./proofreader { rows_on }
+
 fn sheets_in(file: Str) -> List<Text> {
   file.split_text("<svg").list()[1..].map(rest => "<svg{rest.cut_text("</svg>").0}</svg>")
 }
@@ -24,6 +29,36 @@ test "neither file needs any other" {
     expect file.starts_with("<!doctype html>") and file.contains("<meta charset=\"utf-8\">")
     for reference in ["href", "src=", "url(", "@import", "<script"] {
       expect not file.contains(reference)
+    }
+  }
+}
+
+// What follows each of the labels that end with this name, as far as the next bold row.
+fn hints_under(name: Str, hint_page: Str) -> List<Text> {
+  rows = rows_on(hint_page).map(row => row.marked)
+  var found = List<Text>()
+  for at, row in rows {
+    if not row.ends_with(". {name}]") { continue }
+    below = rows[at + 1..]
+    found.push(below[..below.find_where(next => next.starts_with("[")) else below.size].join(" "))
+  }
+
+  found
+}
+
+test "what a puzzle page calls itself leads to its own three hints, and to no others" {
+  set_time_limit(120s)
+
+  // Each number comes at every grade, and is the start or the end of another.
+  pool = [1, 2, 12].flat_map(number => Grade.all.map(grade => edition.make(number, grade)))
+  var rng = random.new(1)
+  for size in 1..=8 {
+    chosen = rng.sample(pool, size)
+    pages = sheets_in(puzzles(chosen))
+    for at, made in chosen {
+      name = rows_on(pages[at + 1])[1].marked.trim_chars(ascii_set("[]"))
+      expect hints_under(name, pages[size + 1])
+        == List.filled_by(3, level => hints.text(made.puzzle.cards, made.solution, level + 1))
     }
   }
 }
