@@ -85,8 +85,9 @@
   and geese-book-1-8-mixed-answers.html. `--last N` adds -last-N after the grade. Folders, replacing and
   failures are as for `save`. It prints the contents and the names once both are saved.
 - The puzzles' file has a cover with the contents, each puzzle page, and one page of hints, grouped by
-  level and labeled by place and number. The answers' file has each answer sheet. Both print one sheet
-  to a page, on A4 or US Letter. If the browser adds margins, the sheets shrink to fit.
+  level and labeled by place, number and grade, as in "2. No. 1, medium". The answers' file has each
+  answer sheet. Both print one sheet to a page, on A4 or US Letter. If the browser adds margins, the
+  sheets shrink to fit.
 - The hints are set in the largest type, up to about 10 points, that keeps them to one page.
 - A size out of range, or running out of numbers, gives exit code 2 and doesn't even make the folder. So
   does a `--last` that isn't a puzzle number, or whose note has no stubborn word at the last place's

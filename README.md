@@ -113,6 +113,8 @@ proof rules out that `book` tries numbers without end, or says too soon that the
   printed answer, and for 45 more they're searched for what they mustn't say. So is the cover.
 - That a book's files hold the very sheets that `save` draws, and that the cover and the hints fit,
   even with the largest numbers and the longest hints.
+- That the number and grade on a puzzle page lead to just its own hints, even if a book has that number
+  twice.
 - That a book prints one sheet to a page. Chromium, if it's installed, prints one on A4 and US Letter,
   and the pages are counted. No other browser has been tried.
 - That the recipes make sense as food. They're written by hand, and tests only check basics, such as

@@ -25,7 +25,10 @@ pub fn sheet(chosen: [Edition]) -> Html {
 // Also returns how far down the page they reach.
 fn all_levels(chosen: [Edition], size: Int) -> (Html, Int) {
   bold = Style { size, is_bold: true }
-  labels = List.filled_by(chosen.size, at => "{at + 1}. No. {chosen[at].number}")
+  labels = List.filled_by(
+    chosen.size,
+    at => "{at + 1}. {wording.label(chosen[at].number, chosen[at].grade)}",
+  )
   widest = labels.map(label => paper.measure(label, bold)).max() else panic("a book is never empty")
   hints_left = left + widest + size
 

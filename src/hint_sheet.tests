@@ -10,7 +10,7 @@ test "the page has everyone's first hints, then the second, then the third, and 
   var expected = "Fold In Two Geese Hints Cover the page, and read just one. "
   for level in 1..=3 {
     expected.add("{heading(level)} ")
-    for at, label in ["1. No. 18", "2. No. 2", "3. No. 63"] {
+    for at, label in ["1. No. 18, easy", "2. No. 2, medium", "3. No. 63, hard"] {
       expected.add("{label} {hints.text(chosen[at].puzzle.cards, chosen[at].solution, level)} ")
     }
   }
@@ -24,6 +24,7 @@ test "a full book fits in type of 7 points, with the largest numbers and the lon
   set_time_limit(120s)
   var made = edition.make(1, :easy)
   made.number = Int.max_value()
+  made.grade = :medium  // It has the longest name.
   steps = longest_steps(cookbook.recipes[each(0..cookbook.recipes.size)])
   wide = Style { size: 1000 }
   longest = steps.max_by(step => paper.measure(wording.explain(made.puzzle.cards, step), wide))
