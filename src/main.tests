@@ -165,6 +165,21 @@ test "an ending that isn't a puzzle number, or can't end the book, is refused" w
   })
 }
 
+test "a refused ending comes with the grades that would do, or says that none will" with scenarios {
+  set_time_limit(120s)
+  (arguments, number, grade, advice) = each(
+    ("--from 1", 20, "hard", "no grade will do, so try another number"),
+    ("--from 1", 80, "hard", "try --grade easy or --grade medium"),
+    ("--from 1 --size 2 --grade easy", 50, "easy", "try --grade hard"),
+  )
+  with_tool(() => {
+    expect run_command("book out {arguments} --last {number}") == CommandResult {
+      exit_code: 2,
+      stderr: "geese: --last: No. {number} can't end a book at {grade}, since shortcuts give its note away (it has no stubborn word); {advice}\n",
+    }
+  })
+}
+
 test "the help for book shows --last" with scenarios {
   with_tool(() => {
     expect run_command("book --help").stdout.contains("--last N")
