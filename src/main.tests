@@ -180,6 +180,29 @@ test "a refused ending comes with the grades that would do, or says that none wi
   })
 }
 
+test "a refusal names just the grades at which the book would be saved, easiest first"
+    with scenarios {
+  set_time_limit(120s)
+  number = each(13..=22)
+  with_tool(() => {
+    var saved_at = List<Text>(), advice = List<Text>()
+    for grade in ["easy", "medium", "hard"] {
+      outcome = run_command("book out --from 1 --size 1 --last {number} --grade {grade}")
+      if outcome.exit_code == 0 {
+        saved_at.push(grade)
+      } else {
+        advice.push(outcome.stderr.cut(';').1 else panic("no advice"))
+      }
+    }
+
+    for said in advice {
+      expect said.split_text("--grade ").list()[1..].map(rest => "{rest.trim().cut(' ').0}")
+        == saved_at
+      expect said.contains("no grade will do") == saved_at.is_empty()
+    }
+  })
+}
+
 test "the help for book shows --last" with scenarios {
   with_tool(() => {
     expect run_command("book --help").stdout.contains("--last N")
