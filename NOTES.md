@@ -92,6 +92,9 @@
 - A size out of range, or running out of numbers, gives exit code 2 and doesn't even make the folder. So
   does a `--last` that isn't a puzzle number, or whose note has no stubborn word at the last place's
   grade, and then the message names the option.
+- If an ending has no stubborn word, the message names each grade at which it has one, easiest first, as
+  in "try --grade easy or --grade medium". If there's none, it says "no grade will do, so try another
+  number".
 
 ### Hints
 - `hint` needs both the number and the grade, and prints one unwrapped line. Level 1, the default, lists

@@ -35,8 +35,8 @@ the other has the answers. Print each from a browser in one go. Making a book ta
 `--last N` ends the book with No. N, at the grade that the last place has anyway. It counts toward the
 size, and may be below the start or far above it. The other places leave it its dish and its note, and
 both files' names get `-last-N`. Its note needs a stubborn word like any other in a book, and about half
-of all puzzles have none, so those are refused. Another grade may do: No. 80 can't end a book at hard,
-but `--last 80 --grade medium` works.
+of all puzzles have none, so those are refused. The message names any grades that would do: No. 80
+can't end a book at hard, but `--last 80 --grade medium` works.
 
 The first hint lists the words to try, the second is the first step of the reasoning, and the third
 says who came first.
@@ -106,6 +106,7 @@ proof rules out that `book` tries numbers without end, or says too soon that the
 - That a book takes the lowest numbers that suit, and shares out its grades. The owner's ten books are
   pinned, 120 easy ones are compared with a slow model, half of them with `--last`, and the shares are
   checked at every size.
+- That a refused `--last` is told just the grades that would do. Ten numbers are tried at every grade.
 - Which words are stubborn, on cards written by hand for each part of the rule.
 - That a book gets filled. Every recipe has a stubborn word at every grade, by No. 1,000, and leaves
   enough other recipes to fill a book that it ends.

@@ -91,6 +91,11 @@ pub fn choose(from: Number, size: BookSize, grade: Grade?, last: Number? = none)
   chosen
 }
 
+// The grades at which this number can end a book, easiest first.
+pub fn grades_to_end_with(number: Number) -> List<Grade> {
+  Grade.all.filter(grade => has_stubborn_word(edition.make(number, grade)))
+}
+
 // The grades have equal shares, and spare places go to the easier ones. Places count from 0.
 fn mixed_grade(place: Size, size: BookSize) -> Grade {
   (easy, medium) = ((size + 2) / 3, (size + 1) / 3)

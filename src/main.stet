@@ -1,5 +1,6 @@
 import cli
 import io
+import system
 import ./answer_sheet
 import ./binding
 import ./book { BookSize, Refusal }
@@ -117,6 +118,12 @@ fn run(command: Command) {
   }
 }
 
+fn advice_on_ending(number: Number) -> LogLine {
+  options = book.grades_to_end_with(number).map(grade => "--grade {grade.name}")
+  if options.is_empty() { return "no grade will do, so try another number" }
+  system.unquoted_line("try {options.join(" or ")}")
+}
+
 fn main() -> u8 {
   command = cli.read<Command>("geese") catch e { return cli.report(e) }
   run(command) catch e {
@@ -124,7 +131,7 @@ fn main() -> u8 {
       Refusal(:out_of_numbers) => io.report(2, "geese: the numbers run out before the book is full")
       Refusal(:last_not_stubborn(number, grade)) => io.report(
         2,
-        "geese: --last: No. {number} can't end a book at {grade.name}, since shortcuts give its note away (it has no stubborn word); try another number or grade",
+        "geese: --last: No. {number} can't end a book at {grade.name}, since shortcuts give its note away (it has no stubborn word); {advice_on_ending(number)}",
       )
       io.Error(reason) => io.report(1, "geese: {reason}")
     }
