@@ -1,5 +1,5 @@
 #!/bin/sh
-# Prints a book from a real browser, and counts the pages. A sheet that ran over would add one.
+# Prints sheets and books from a real browser, and counts the pages. A sheet that ran over would add one.
 set -eu
 
 if ! command -v chromium > /dev/null; then
@@ -9,10 +9,11 @@ fi
 
 # Takes a file, and the settings that someone might choose in the print dialog.
 pages() {
-  { cat "$1"; echo "<style>@page { $2 }</style>"; } > job.html
+  job=job.${1##*.}
+  sed "\$s|^|<style>@page { $2 }</style>|" "$1" > "$job"
   rm -f job.pdf
   timeout 120 chromium --headless --no-sandbox --user-data-dir=profile --no-pdf-header-footer \
-    --print-to-pdf=job.pdf job.html > /dev/null 2>&1
+    --print-to-pdf=job.pdf "$job" > /dev/null 2>&1
   grep -a -c '/Type /Page$' job.pdf
 }
 
@@ -21,4 +22,11 @@ for settings in "size: A4" "size: letter" "size: letter; margin: 15mm"; do
   echo "$settings"
   test "$(pages geese-book-1-2-mixed-puzzles.html "$settings")" = 4
   test "$(pages geese-book-1-2-mixed-answers.html "$settings")" = 2
+done
+
+"$PROGRAM" save . --number 7 --grade hard > /dev/null
+for settings in "size: letter; margin: 4mm" "size: letter; margin: 10mm"; do
+  echo "$settings"
+  test "$(pages geese-7-hard-puzzle.svg "$settings")" = 1
+  test "$(pages geese-7-hard-answer.svg "$settings")" = 1
 done
