@@ -65,6 +65,8 @@
 - `answer` needs both the number and the grade.
 - `save` makes its folder, and replaces sheets of the same number and grade, which it names like
   geese-482-easy-puzzle.svg and geese-482-easy-answer.svg. It prints their names once both are saved.
+- A saved sheet prints on one page of A4 or US Letter, and shrinks to fit any margins up to 15 mm. With
+  no margins, it keeps its size.
 - A change to the recipes, the translators' words or the search renumbers the puzzles, and so breaks
   rules 7 and 13 for sheets that are already printed.
 

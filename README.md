@@ -16,8 +16,9 @@ and read the note that she wrote at the bottom.
     tmp/geese book tmp/gift --from 2 --size 3 --grade medium
     tmp/geese book tmp/gift --last 482            # a book that ends with No. 482
 
-Print the sheets from a browser. They fit A4 and US Letter. The answer sheet has her dish in halftone
-dots, the recipe, the note and the reasoning. There are 8 dishes, 12 notes and 13 translators.
+Print the sheets from a browser. They fit A4 and US Letter, and shrink if the browser adds margins. The
+answer sheet has her dish in halftone dots, the recipe, the note and the reasoning. There are 8 dishes,
+12 notes and 13 translators.
 
 The sheets look best in Times New Roman, Liberation Serif or Times, and any wider font is narrowed to
 fit. Liberation Serif, DejaVu Serif and DejaVu Sans have been tried, in Chromium. The two Times fonts
@@ -116,7 +117,8 @@ proof rules out that `book` tries numbers without end, or says too soon that the
   even with the largest numbers and the longest hints.
 - That the number and grade on a puzzle page lead to just its own hints, even if a book has that number
   twice.
-- That a book prints one sheet to a page. Chromium, if it's installed, prints one on A4 and US Letter,
-  and the pages are counted. No other browser has been tried.
+- That each sheet prints whole on one page, alone or in a book, and shrinks no more than it must.
+  Chromium, if it and Python are installed, prints them on A4 and US Letter with margins of up to 15 mm,
+  and each sheet is found on its page. No other browser has been tried.
 - That the recipes make sense as food. They're written by hand, and tests only check basics, such as
   that the oven is heated before anything is baked. Nobody has cooked them.

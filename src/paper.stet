@@ -150,10 +150,15 @@ pub fn plain_sheet(body: [Html]) -> Html {
     """
 }
 
-// A sheet has its own margins, and a browser's would push it onto a second page.
-const no_margins = "<?xml-stylesheet type='text/css' href='data:text/css,@page%7Bmargin:0%7D'?>\n"
+// A sheet has its own margins. If a browser insists on more, it shrinks to fit inside them.
+const print_rules =
+  `@page { margin: 0 } @media print { svg { max-width: 100%; max-height: 100vh } }`
 
-pub fn svg_file(drawn: Html) -> Text { no_margins + drawn.xml() }
+// The rules stay outside the drawing, so that it's the same in a book.
+pub fn svg_file(drawn: Html) -> Text {
+  "<?xml-stylesheet type='text/css' href='data:text/css,{print_rules.percent_encode()}'?>\n"
+    + drawn.xml()
+}
 
 // Prints one sheet to a page. If a browser insists on margins, the sheets shrink to fit inside
 // them.
