@@ -141,9 +141,11 @@ pub fn sheet(title: Str, label: Str, remark: Str, body: [Html]) -> Html {
   plain_sheet(masthead + body)
 }
 
+// Without geometricPrecision, a screen rounds each letter to whole pixels, and narrowed words run
+// together.
 pub fn plain_sheet(body: [Html]) -> Html {
   """
-    <svg xmlns="http://www.w3.org/2000/svg" width="210mm" height="279mm" viewBox="0 0 {width} {height}" font-family="'Times New Roman', 'Liberation Serif', Times, 'DejaVu Serif', serif">
+    <svg xmlns="http://www.w3.org/2000/svg" width="210mm" height="279mm" viewBox="0 0 {width} {height}" font-family="'Times New Roman', 'Liberation Serif', Times, 'DejaVu Serif', serif" text-rendering="geometricPrecision">
     <rect width="{width}" height="{height}" fill="#fff"/>
     {body}</svg>
 

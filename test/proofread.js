@@ -40,8 +40,6 @@ const holds = (outer, inner) =>
   outer.top <= inner.top && inner.bottom <= outer.bottom;
 
 function faultsOn(sheet) {
-  // A screen rounds each letter's width to whole pixels, so this gives it as many as a printer has.
-  sheet.style = "width: 21000px; height: auto";
   const all = (kinds) => [...sheet.querySelectorAll(`:scope > :is(${kinds})`)];
   const boxes = all("rect, polygon, circle").map(place), drawings = all("g, path").map(place);
   const rows = [...sheet.querySelectorAll("text")], extents = rows.map(read);
