@@ -1,10 +1,7 @@
 # Notes
 
 ## Open questions
-- May `--last N` end a book with a note that has no stubborn word? The ticket lets the giver pick any
-  number, but doesn't lift rule 11, and about half of all puzzles have no such word. For now the rule
-  stands, and those are refused. One is No. 80 at hard, so `--last 80` can't end the default book,
-  though it can end an easy or a medium one.
+None.
 
 ## What must always hold
 1. Exactly one order of the six translators fits the lines that the family remembers.
@@ -37,7 +34,9 @@
 - Joining facts up (A before B and B before C) doesn't count as a step. Nor does the grade allow for
   shortcuts, such as spotting that a hidden line must have been "Preheat the oven".
 - The family remembers three or four of the eight steps, and never the note.
-- Every line has some nonsense in it, and every translator gets something wrong.
+- Every line has some nonsense in it: at least one marked word or number differs from what she wrote.
+  The line may still read sensibly.
+- Every translator gets something wrong.
 - Every marked word of the note is garbled, and at least one is more than one card from home.
 - Reaching a note by a shortcut is solving it, and doesn't break rule 6. Such puzzles keep their
   numbers, and only books pass them over or refuse them.
@@ -79,6 +78,7 @@
 - With `--last N`, the last place is No. N at that place's usual grade, wherever N is from the start.
   The other places are filled as above, with its dish and note counted as used. So they may differ from
   the ordinary book's, and in a mixed book one of them may be No. N at another grade.
+- A chosen last puzzle needs a stubborn word, like any other in a book.
 - A marked word of the printed note is stubborn if it isn't a marked word, number aside, in the
   newspaper's version of a remembered line, no single card swaps it with her word, and it can't be
   followed home blind. To follow it blind, keep swapping it by the only unused card that can. That

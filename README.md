@@ -95,8 +95,8 @@ proof rules out that `book` tries numbers without end, or says too soon that the
   longest walks home and the largest number.
 - That it fits in real fonts, with its letters in shape. Chromium, if it and the fonts are installed,
   measures 38 sheets of every kind with only Liberation Serif, only DejaVu, and only DejaVu Sans.
-- That the puzzle page doesn't print the dish's title or the note, and that every line has nonsense in
-  it. Some notes can still be worked out without the order, as NOTES.md says.
+- That the puzzle page doesn't print the dish's title or the note, and that every line differs from
+  hers. Some notes can still be worked out without the order, as NOTES.md says.
 - The pictures, and that each answer sheet has its own dish's.
 - That a card which miscounts "anything hollow", or whatever has wings or four legs, leaves out no such
   word that could reach it. Which words those are was judged by hand.

@@ -1,4 +1,5 @@
 # Reviews
+The owner has since settled all six of the questions below, and NOTES.md has the rules.
 
 ## 2027-01-07, after `book --last` (0cfb338)
 **No bug was found.**
