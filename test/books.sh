@@ -10,6 +10,7 @@ set -eu
   "$PROGRAM" book out --from 100 --size 4 --last 16
   "$PROGRAM" book out --from 1 --size 2 --last 60
   "$PROGRAM" book out --from 1 --size 1 --last 40
+  "$PROGRAM" book out --from 1 --size 2 --last 1
   "$PROGRAM" book out --from 1 --size 2 --grade medium --last 9223372036854775807
 } > reports.txt
 
@@ -64,6 +65,10 @@ Saved geese-book-1-2-mixed-last-60-answers.html
 1. No. 40, easy
 Saved geese-book-1-1-mixed-last-40-puzzles.html
 Saved geese-book-1-1-mixed-last-40-answers.html
+1. No. 1, easy
+2. No. 1, medium
+Saved geese-book-1-2-mixed-last-1-puzzles.html
+Saved geese-book-1-2-mixed-last-1-answers.html
 1. No. 1, medium
 2. No. 9223372036854775807, medium
 Saved geese-book-1-2-medium-last-9223372036854775807-puzzles.html
