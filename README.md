@@ -104,7 +104,7 @@ proof rules out that `book` tries numbers without end, or says too soon that the
   that its pairs are printed by their spelling alone. Random cards of every translator are read back
   from the text and the sheet. Which phrases are mere figures of speech was judged by hand.
 - That a number keeps its puzzle. The answers to Nos. 1 to 20 are pinned at every grade.
-- That a book takes the lowest numbers that suit, and shares out its grades. The owner's ten books are
+- That a book takes the lowest numbers that suit, and shares out its grades. The owner's 11 books are
   pinned, 120 easy ones are compared with a slow model, half of them with `--last`, and the shares are
   checked at every size.
 - That a refused `--last` is told just the grades that would do. Ten numbers are tried at every grade.
