@@ -16,6 +16,8 @@ and read the note that she wrote at the bottom.
     tmp/geese book tmp/gift --from 2 --size 3 --grade medium
     tmp/geese book tmp/gift --last 482            # a book that ends with No. 482
 
+`save` names its sheets like geese-482-easy-puzzle.svg and geese-482-easy-answer.svg.
+
 Print the sheets from a browser. They fit A4 and US Letter, and shrink if the browser adds margins. The
 answer sheet has her dish in halftone dots, the recipe, the note and the reasoning. There are 8 dishes,
 12 notes and 13 translators.
