@@ -24,6 +24,13 @@ test "the answer has the dish and the note, and the puzzle has neither" with sce
   })
 }
 
+test "an answer needs a grade" with scenarios {
+  with_tool(() => {
+    refusal = run_command("answer --number 3")
+    expect refusal.exit_code == 2 and refusal.stdout == "" and refusal.stderr.contains("grade")
+  })
+}
+
 test "a wrong command line is refused" with scenarios {
   arguments =
     each("", "puzzle -n 0", "puzzle -n x", "puzzle -g fiendish", "answer -n 3", "answer -g easy")
@@ -84,6 +91,12 @@ test "puzzles and answers are printed exactly as the owner gave them" with scena
   })
 }
 
+test "a puzzle is easy unless a grade is given" with scenarios {
+  with_tool(() => {
+    expect run_command("puzzle --number 17") == run_command("puzzle --number 17 --grade easy")
+  })
+}
+
 test "hints are printed exactly as the owner gave them" with scenarios {
   (arguments, hint) = each(
     (
@@ -95,6 +108,7 @@ test "hints are printed exactly as the owner gave them" with scenarios {
       "In line 2, “two onions” became “two penguins”. Only B and F could touch it, and it only works as BF. So B is before F.",
     ),
     ("-n 1 -g hard -l 3", "Bertil came first."),
+    ("--number 482 --grade easy --level 3", "Fergus came first."),
   )
   with_tool(() => {
     expect run_command("hint {arguments}") == CommandResult { stdout: "{hint}\n" }

@@ -12,6 +12,8 @@ set -eu
   "$PROGRAM" book out --from 1 --size 1 --last 40
   "$PROGRAM" book out --from 1 --size 2 --last 1
   "$PROGRAM" book out --from 1 --size 2 --grade medium --last 9223372036854775807
+  "$PROGRAM" book out --from 89 --grade easy
+  "$PROGRAM" book out --from 1 --size 2 --grade easy --last 1
 } > reports.txt
 
 diff - reports.txt <<END
@@ -73,6 +75,20 @@ Saved geese-book-1-2-mixed-last-1-answers.html
 2. No. 9223372036854775807, medium
 Saved geese-book-1-2-medium-last-9223372036854775807-puzzles.html
 Saved geese-book-1-2-medium-last-9223372036854775807-answers.html
+1. No. 89, easy
+2. No. 94, easy
+3. No. 104, easy
+4. No. 107, easy
+5. No. 114, easy
+6. No. 116, easy
+7. No. 148, easy
+8. No. 150, easy
+Saved geese-book-89-8-easy-puzzles.html
+Saved geese-book-89-8-easy-answers.html
+1. No. 2, easy
+2. No. 1, easy
+Saved geese-book-1-2-easy-last-1-puzzles.html
+Saved geese-book-1-2-easy-last-1-answers.html
 END
 
 # Takes a file, and which of its sheets to print.
