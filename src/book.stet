@@ -16,8 +16,7 @@ pub fn choose(from: Number, size: BookSize, grade: Grade?, last: Number? = none)
   claim if succeeds {
     result.size == size and every place in 0..size {
       made = result[place]
-      made == edition.make(made.number, grade else mixed_grade(place, size))
-        and has_stubborn_word(made)
+      made == edition.make(made.number, grade_at(place, size, grade)) and has_stubborn_word(made)
     }
   }
 
@@ -33,71 +32,63 @@ pub fn choose(from: Number, size: BookSize, grade: Grade?, last: Number? = none)
     }
   }
 
-  // No dish or note comes twice.
-  claim if succeeds {
-    every place in 0..size {
-      every earlier in result[..place] {
-        earlier.recipe.dish != result[place].recipe.dish
-          and earlier.recipe.note != result[place].recipe.note
-      }
-    }
-  }
+  claim if succeeds { repeats_no_dish_or_note(result) }
 
   // A chosen number is turned down only for want of a stubborn word.
   claim if fails Refusal(:last_not_stubborn(_, _)) {
     last is some(number)
-      and not has_stubborn_word(edition.make(number, grade else mixed_grade(size - 1, size)))
+      and not has_stubborn_word(edition.make(number, grade_at(size - 1, size, grade)))
   }
 
-  var chosen = List<Edition>(), unused = copy cookbook.recipes
-
-  // The ending is made first, so that the other places leave it its dish and its note.
-  ending = last.map(number => edition.make(number, grade else mixed_grade(size - 1, size)))
-  if ending is some(made) {
-    if not has_stubborn_word(made) { fail Refusal.last_not_stubborn(made.number, made.grade) }
-    unused = apart_from(made.recipe, unused)
+  // The ending is made first, so that the other places leave it its dish and its note. Each of them
+  // then goes in ahead of it.
+  var chosen = List<Edition>()
+  if last is some(number) {
+    chosen.push(make_ending(number, grade_at(size - 1, size, grade)))
   }
 
-  to_fill = if ending is none { size } else { size - 1 }
-  for place in 0..to_fill {
-    invariant every made in chosen {
-      every recipe in unused {
-        recipe.dish != made.recipe.dish and recipe.note != made.recipe.note
-      }
-    }
+  open_places = size - chosen.size
+  for place in 0..open_places {
+    invariant repeats_no_dish_or_note(chosen)
 
-    invariant if ending is some(end) {
-      (every recipe in unused {
-        recipe.dish != end.recipe.dish and recipe.note != end.recipe.note
-      })
-        and every made in chosen {
-          made.recipe.dish != end.recipe.dish and made.recipe.note != end.recipe.note
-        }
-    }
-
-    lowest = if chosen.last() is some(previous) {
-      previous.number.checked_add(1) else fail Refusal.out_of_numbers
-    } else {
-      from
-    }
-
-    made = first_suitable(lowest, grade else mixed_grade(place, size), unused, to_fill - place - 1)
+    lowest = if place == 0 { from } else { number_after(chosen[place - 1].number) }
+    places_after = open_places - place - 1
+    made = first_suitable(lowest, grade_at(place, size, grade), unused_by(chosen), places_after)
       else fail Refusal.out_of_numbers
-    unused = apart_from(made.recipe, unused)
-    chosen.push(made)
+    chosen.insert(place, made)
   }
 
-  if ending is some(made) { chosen.push(made) }
   chosen
 }
+
+spec fn repeats_no_dish_or_note(book: [Edition]) -> Bool {
+  every place in 0..book.size {
+    every earlier in book[..place] {
+      earlier.recipe.dish != book[place].recipe.dish
+        and earlier.recipe.note != book[place].recipe.note
+    }
+  }
+}
+
+fn make_ending(number: Number, grade: Grade) -> Edition {
+  made = edition.make(number, grade)
+  if not has_stubborn_word(made) { fail Refusal.last_not_stubborn(number, grade) }
+  made
+}
+
+fn number_after(number: Number) -> Number { number.checked_add(1) else fail Refusal.out_of_numbers }
 
 // The grades at which this number can end a book, easiest first.
 pub fn grades_to_end_with(number: Number) -> List<Grade> {
   Grade.all.filter(grade => has_stubborn_word(edition.make(number, grade)))
 }
 
-// The grades have equal shares, and spare places go to the easier ones. Places count from 0.
-fn mixed_grade(place: Size, size: BookSize) -> Grade {
+// In a mixed book the grades have equal shares, and spare places go to the easier ones. Places
+// count from 0.
+fn grade_at(place: Size, size: BookSize, book_grade: Grade?) -> Grade {
+  claim book_grade is none or result == book_grade
+
+  if book_grade is some(grade) { return grade }
   (easy, medium) = ((size + 2) / 3, (size + 1) / 3)
   if place < easy { :easy } else if place < easy + medium { :medium } else { :hard }
 }
@@ -121,9 +112,16 @@ fn first_suitable(lowest: Number, grade: Grade, unused: [Recipe], places_after: 
   none
 }
 
-// The recipes that have neither this one's dish nor its note.
+fn unused_by(chosen: [Edition]) -> List<Recipe> {
+  cookbook.recipes.filter(recipe => chosen.all(made => can_share_a_book(recipe, made.recipe)))
+}
+
 fn apart_from(used: Recipe, recipes: [Recipe]) -> List<Recipe> {
-  recipes.filter(recipe => recipe.dish != used.dish and recipe.note != used.note)
+  recipes.filter(recipe => can_share_a_book(recipe, used))
+}
+
+fn can_share_a_book(one: Recipe, other: Recipe) -> Bool {
+  one.dish != other.dish and one.note != other.note
 }
 
 // Whether these recipes can fill so many places without repeating a dish or a note.

@@ -26,7 +26,7 @@ const mixtures: List<Text> = ["e", "em", "emh", "eemh", "eemmh", "eemmhh", "eeem
 
 test "the grades have equal shares, and the easier ones get the spare places" {
   size = each(1..=max_size)
-  expect List.filled_by(size, place => "{mixed_grade(place, size).name[..1]}").join("")
+  expect List.filled_by(size, place => "{grade_at(place, size, none).name[..1]}").join("")
     == mixtures[size - 1]
 }
 
