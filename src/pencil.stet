@@ -9,6 +9,7 @@ import ./puzzle {
   Cards, Entry, Order, Puzzle, Seat, are_distinct, arrangements, garble, has_everyone_once,
   is_arrangement, turns_into,
 }
+import ./words { Word }
 
 part proofs/pencil
 
@@ -173,6 +174,22 @@ pub fn suspects_of(cards: Cards, phrase: Phrase) -> List<Seat> {
   }
 
   suspects.sorted()
+}
+
+// The words that a solver could meet with a number, in any order of the cards.
+pub fn counted_words(given: Puzzle) -> List<Word> {
+  shown =
+    given.entries.map(entry => entry.printed) + given.entries.filter_map(entry => entry.remembered)
+  var found = List<Word>()
+  for phrase in shown.flat_map(line => line.phrases) {
+    if phrase.count is none { continue }
+    found.push(phrase.word)
+    for change in changes_to(given.cards, phrase) {
+      found.push(given.cards[change.seat].failing.apply(change.reached).word)
+    }
+  }
+
+  found
 }
 
 // Returns none if the phrase has too many suspects to work through.

@@ -1,5 +1,6 @@
 // The puzzle and its answer for a terminal. Brackets mark the words that can change.
 import unicode/wrapping
+import ./card_wording
 import ./edition { Edition, Number }
 import ./lines { Line }
 import ./maker { Grade }
@@ -19,7 +20,7 @@ fn marked(line: Line) -> Text {
 
 pub fn puzzle_text(given: Puzzle, number: Number, grade: Grade) -> Text {
   var out = "{wording.title}. {wording.label(number, grade)}. {wording.promise(grade)}\n"
-  for paragraph in [wording.story, wording.rules, wording.hint] {
+  for paragraph in [wording.story, wording.rules("marked"), wording.how_to_reason] {
     out.add("\n{wrapped(paragraph)}")
   }
 
@@ -27,8 +28,8 @@ pub fn puzzle_text(given: Puzzle, number: Number, grade: Grade) -> Text {
   for card in given.cards {
     who = card.translator
     out.add("{who.initial()}: {who.full_name}, who writes {who.language}\n")
-    out.add("   {wording.sentence(given, card)}\n")
-    for row in wording.entries(card).chunks(3) {
+    out.add("   {card_wording.sentence(given, card)}\n")
+    for row in card_wording.entries(card).chunks(3) {
       out.add("     {row.map(entry => entry.pad_end(23)).join("  ").trim_end()}\n")
     }
   }

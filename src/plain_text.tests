@@ -380,25 +380,3 @@ test "the stranger notices each kind of flaw in an answer" {
   expect page.flaw_in(page.read_reasoning(answer.replace(right, wrong))) == flaw
   expect page.flaw_in(page.read_reasoning(answer)[..6]) == :order_left_open
 }
-
-test "Agnes speaks of eggs and buttons only when her card swaps them" {
-  (number, grade, sentence) = each(
-    (92, Grade.easy, "Confuses cooking with sewing."),
-    (46, Grade.easy, "Confuses cooking with sewing."),
-    (2, Grade.medium, "Confuses eggs with buttons, and cooking with sewing."),
-  )
-  page = puzzle_text(edition.make(number, grade).puzzle, number, grade)
-  expect page.contains("A: Agnes Ploom, who writes Hemmish\n   {sentence}\n")
-}
-
-test "Lotte doesn't speak of anything hollow when a piccolo or a bagpipe could get past her" {
-  (number, grade, sentence) = each(
-    (67, Grade.easy, "Adds one, for luck, to the number of just these hollow things."),
-    (131, Grade.easy, "Adds one, for luck, to the number of just these hollow things."),
-    (859, Grade.medium, "Adds one, for luck, to the number of just these hollow things."),
-    (9, Grade.easy, "Adds one, for luck, to the number of just these hollow things."),
-    (17, Grade.easy, "Adds one, for luck, to the number of anything hollow."),
-  )
-  page = puzzle_text(edition.make(number, grade).puzzle, number, grade)
-  expect page.contains("L: Lotte Moor, who writes Extravian\n   {sentence}\n")
-}

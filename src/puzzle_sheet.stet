@@ -1,5 +1,6 @@
 // The page that the solver gets.
 import markup
+import ./card_wording
 import ./edition { Number }
 import ./maker { Grade }
 import ./paper { Style, left, right }
@@ -21,19 +22,25 @@ pub fn sheet(given: Puzzle, number: Number, grade: Grade) -> Html {
   var body = List<Html>(), y = 292
   body.push(paper.paragraph(left, edit y, right - left, Style { size: 36 }, wording.story))
   y += 8
-  rules = wording.rules.replace("marked", "bold")
+  rules = wording.rules("bold")
   body.push(paper.paragraph(left, edit y, right - left, Style { size: 31, is_italic: true }, rules))
 
   for seat, card in given.cards {
     (across, down) = (left + seat % 2 * (column + gutter), 490 + seat / 2 * (card_height + 20))
-    body.push(draw_card(across, down, card, wording.sentence(given, card)))
+    body.push(draw_card(across, down, card, card_wording.sentence(given, card)))
   }
 
   body.push(order_boxes(1452))
   body.push(recipe(1590, given.entries))
   y = 2690
   body.push(
-    paper.paragraph(left, edit y, right - left, Style { size: 29, is_italic: true }, wording.hint)
+    paper.paragraph(
+      left,
+      edit y,
+      right - left,
+      Style { size: 29, is_italic: true },
+      wording.how_to_reason,
+    )
   )
   paper.sheet(wording.title, wording.label(number, grade), wording.promise(grade), body)
 }
@@ -55,7 +62,7 @@ fn draw_card(x: Int, y: Int, card: Card, sentence: Str) -> Html {
     paper.rule(x + 24, x + column - 24, y + 112, 1),
   ]
 
-  entries = wording.entries(card)
+  entries = card_wording.entries(card)
   style = entry_style(entries)
   var across = x + 26
   for stack in entries.chunks(entries_per_stack) {

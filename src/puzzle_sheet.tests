@@ -11,10 +11,10 @@ test "the sheet has every card entry and line, and nothing of the answer" {
   made = edition.make(each(1..=10), each(Grade.all))
   said = words_on(draw(made.puzzle, made.number, made.grade))
   for card in made.puzzle.cards {
-    listed = wording.entries(card).join("\n")
+    listed = card_wording.entries(card).join("\n")
     who = card.translator
     expect said.contains(
-      "{who.full_name}\nwrites {who.language}\n{wording.sentence(made.puzzle, card)}\n{listed}\n"
+      "{who.full_name}\nwrites {who.language}\n{card_wording.sentence(made.puzzle, card)}\n{listed}\n"
     )
   }
 
@@ -72,7 +72,7 @@ test "lines fit their rows, and cards need no type below 7 points" {
     expect paper.recipe_rows(entry.printed, recipe_size, recipe_room).size <= 2
   }
 
-  for card in made.puzzle.cards { expect entry_style(wording.entries(card)).size >= 25 }
+  for card in made.puzzle.cards { expect entry_style(card_wording.entries(card)).size >= 25 }
 }
 
 test "at every grade, no type runs into a margin or other type" {
@@ -100,7 +100,7 @@ test "each translator's name, language and sentence stay on their card" {
   card = Card { translator, failing: translator.failing().limited_to(word => word == :egg) }
   entry = Entry { printed: lines.line(each("[1 egg].", "[1 piccolo].")), remembered: none }
   given = Puzzle { cards: [card, card, card, card, card, card], entries: [entry] }
-  rows = rows_on(draw_card(left, 490, card, wording.sentence(given, card)).xml())
+  rows = rows_on(draw_card(left, 490, card, card_wording.sentence(given, card)).xml())
   expect misfits(rows).is_empty() and rows.all(row => row.extent().right < left + column)
 }
 
@@ -121,7 +121,7 @@ test "no card of any puzzle needs type below 7 points, even with a widest entry 
   reach = words_within_reach(cookbook.recipes[each(0..cookbook.recipes.size)])
   for translator in Translator.all {
     fullest = Card { translator, failing: translator.failing().limited_to(word => reach.has(word)) }
-    widest = wording.entries(fullest)
+    widest = card_wording.entries(fullest)
       .sorted_by(entry => paper.measure(entry, Style { size: 1000 }))
       .last_items(max_card_entries.ceil_div(entries_per_stack))
       .flat_map(entry => List.filled(entries_per_stack, entry))

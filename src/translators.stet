@@ -3,36 +3,32 @@ import ./failings { Failing, Pair, Pairs }
 import ./lines { word_named }
 import ./words { Word }
 
-// No two names have the same initial, since solvers write just that. A habit names no
-// particular swap, because a card may leave that one out.
-pub table Translator | full_name: Str | language: Str     | habit: Str {
-  agnes              | "Agnes Ploom"  | "Hemmish"         | "Confuses cooking with sewing."
-  bertil             | "Bertil Quill" | "High Ovolese"    | "Turns anything round into a bird, and birds into round things."
-  cosima             | "Cosima Twyce" | "Dittonian"       | "Doubles the number of whatever has wings."
-  dorian             | "Dorian Pell"  | "Court Pardonese" | "Cannot tell kitchen work from good manners."
-  edda               | "Edda Murn"    | "Low Mumbric"     | "Listens through the wall, and writes down something that rhymes."
-  fergus             | "Fergus Keel"  | "Old Brinish"     | "Has been at sea so long that he mixes it up with the land."
-  greta              | "Greta Nott"   | "Contrarian"      | "Says the opposite, with great confidence."
-  hollis             | "Hollis Gale"  | "Drizzlandic"     | "Mistakes anything that pours for the weather, and the reverse."
-  ivo                | "Ivo Tremolo"  | "Oompahric"       | "Cannot tell cooking from music."
-  juniper            | "Juniper Voss" | "Upper Snootch"   | "Promotes whatever is humble, and humbles whatever is grand."
-  kasimir            | "Kasimir Byre" | "Mooravian"       | "Takes anything with a handle for a farm animal, and the reverse."
-  lotte              | "Lotte Moor"   | "Extravian"       | "Adds one, for luck, to the number of anything hollow."
-  milo               | "Milo Trott"   | "Quadric"         | "Counts legs, so he multiplies whatever has four of them by four."
+// No two names have the same initial, since solvers write just that.
+pub table Translator | full_name: Str | language: Str {
+  agnes              | "Agnes Ploom"  | "Hemmish"
+  bertil             | "Bertil Quill" | "High Ovolese"
+  cosima             | "Cosima Twyce" | "Dittonian"
+  dorian             | "Dorian Pell"  | "Court Pardonese"
+  edda               | "Edda Murn"    | "Low Mumbric"
+  fergus             | "Fergus Keel"  | "Old Brinish"
+  greta              | "Greta Nott"   | "Contrarian"
+  hollis             | "Hollis Gale"  | "Drizzlandic"
+  ivo                | "Ivo Tremolo"  | "Oompahric"
+  juniper            | "Juniper Voss" | "Upper Snootch"
+  kasimir            | "Kasimir Byre" | "Mooravian"
+  lotte              | "Lotte Moor"   | "Extravian"
+  milo               | "Milo Trott"   | "Quadric"
 }
 
 pub fn Translator.initial(self) -> Str { @full_name[..1] }
 
 pub fn Translator.first_name(self) -> Str { @full_name.cut(' ').0 }
 
-// Whether the habit speaks of "anything", so that a card mustn't leave out a word that it covers.
+// Whether their failing covers a whole class, such as anything round, so that a card mustn't leave
+// out a word of it.
 pub fn Translator.is_sweeping(self) -> Bool {
   self is :bertil | :cosima | :hollis | :kasimir | :lotte | :milo
 }
-
-// Hollow things that can have a number, but aren't on Lotte's list. Adding them to it would
-// renumber the puzzles, so her card has another sentence where one could come up.
-pub const overlooked_by_lotte: List<Word> = listed("bagpipe banjo castanet crown piccolo")
 
 // The lists share words on purpose. Two translators' order only shows if they can touch one phrase,
 // and the harder grades need nonsense words that are on three lists or more.

@@ -1,12 +1,9 @@
-// The sentences that the text and the printed sheets share.
+// The sentences that the text and the printed sheets share, apart from the cards.
 import ./edition { Edition, Number }
-import ./failings { Pair }
 import ./lines { Phrase }
 import ./maker { Grade }
 import ./pencil { Fact, Step }
-import ./puzzle { Card, Cards, Puzzle, Seat }
-import ./translators { overlooked_by_lotte }
-import ./words { Word }
+import ./puzzle { Cards, Seat }
 
 pub const title = "Fold In Two Geese"
 
@@ -16,11 +13,13 @@ pub const story: Text =
     + "Work out the order from the lines that the family remembers. Then walk the rest home, "
     + "last translator first, to read the note that she wrote at the bottom."
 
-pub const rules: Text =
-  "Only the marked words change, and only as the cards say. A swap works both ways "
+// `marking` is the page's name for the words that can change, such as "bold".
+pub fn rules(marking: Str) -> Text {
+  "Only the {marking} words change, and only as the cards say. A swap works both ways "
     + "and keeps the number. A word with no number never gets one."
+}
 
-pub const hint: Text =
+pub const how_to_reason: Text =
   "You never need to guess. Take one remembered word, see who could touch it or "
     + "what it turns into (three people at most), and try them in each order."
 
@@ -30,59 +29,6 @@ pub table promise(grade: Grade) -> Str {
   :easy   => "Each clue can be read on its own."
   :medium => "One deduction has to build on another."
   :hard   => "Three deductions have to build on each other."
-}
-
-// The sentence on one of this puzzle's cards. It promises no change that the card leaves out.
-pub fn sentence(given: Puzzle, card: Card) -> Text {
-  if card.translator is :agnes and card.failing.apply(Phrase { word: :egg }).word is :button {
-    return "Confuses eggs with buttons, and cooking with sewing."
-  }
-
-  if card.translator is :lotte and counted_words(given).any(word => overlooked_by_lotte.has(word)) {
-    return "Adds one, for luck, to the number of just these hollow things."
-  }
-
-  card.translator.habit
-}
-
-// The words that a solver could meet with a number, in any order of the cards.
-fn counted_words(given: Puzzle) -> List<Word> {
-  shown =
-    given.entries.map(entry => entry.printed) + given.entries.filter_map(entry => entry.remembered)
-  var found = List<Word>()
-  for phrase in shown.flat_map(line => line.phrases) {
-    if phrase.count is none { continue }
-    found.push(phrase.word)
-    for change in pencil.changes_to(given.cards, phrase) {
-      found.push(given.cards[change.seat].failing.apply(change.reached).word)
-    }
-  }
-
-  found
-}
-
-// A pair's words in alphabetical order. As the pair holds them, the left one tends to be nearer to
-// what Grandmother wrote, which would give her note away.
-fn sides(pair: Pair) -> (Text, Text) {
-  (one, other) = (pair.left.text(), pair.right.text())
-  if one < other { (one, other) } else { (other, one) }
-}
-
-// What a card lists: pairs such as "egg ↔ goose", or the words whose number changes.
-pub fn entries(card: Card) -> List<Text> {
-  match card.failing {
-    :swaps(pairs) =>
-      pairs.map(pair => sides(pair)).sorted().map(((left, right)) => "{left} ↔ {right}")
-    :miscounts(miscount, words) => {
-      sum = match miscount {
-        :doubles => "× 2"
-        :quadruples => "× 4"
-        :adds_one => "+ 1"
-      }
-
-      words.sorted_by(word => word.name).map(word => "{word.plural()} {sum}")
-    }
-  }
 }
 
 // Joins items as in "A, B and C".
