@@ -1,7 +1,7 @@
 // Type and ornaments for the printed sheets. Lengths are in tenths of a millimeter.
 import markup
 import unicode/wrapping
-import ./lines { Line }
+import ./lines { Line, Span }
 import ./times
 
 // The width of A4 and the height of US Letter, so that a sheet fits on either.
@@ -26,14 +26,9 @@ pub fn measure(text: Str, style: Style) -> Int { fine_width(text, style).ceil_di
 // Rounding each word of a row would change the row's width, so words are added up in these.
 const fine_units = 1000
 
-// The brackets around a phrase aren't printed.
 fn fine_width(text: Str, style: Style) -> Int {
   var total = 0
-  for letter in text.chars {
-    if letter is '[' | ']' { continue }
-    total += times.width(letter, style.is_bold, style.is_italic)
-  }
-
+  for letter in text.chars { total += times.width(letter, style.is_bold, style.is_italic) }
   total * style.size
 }
 
@@ -68,11 +63,48 @@ pub fn paragraph(x: Int, edit y: Int, room: Int, style: Style, words: Str) -> Ht
   "{rows}"
 }
 
-// Breaks a line of the recipe into rows, with its phrases in brackets. No phrase is split.
-pub fn recipe_rows(line: Line, size: Int, room: Int) -> List<Text> {
-  marked = line.spans()
-    .map(span => if span.is_phrase { "[{span.text.replace(" ", "\u{a0}")}]" } else { span.text })
-  wrap(marked.join(""), Style { size, is_bold: true }, room).map(row => row.replace("\u{a0}", " "))
+// Splits a line at the spaces in its wording. Those inside a phrase aren't places to break a row.
+fn unbreakable_runs(line: Line) -> List<List<Span>> {
+  var runs: List<List<Span>> = [[]]
+  for span in line.spans() {
+    if span.is_phrase {
+      runs[runs.size - 1].push(span)
+      continue
+    }
+
+    for at, word in span.text.split(' ').list() {
+      if at > 0 { runs.push([]) }
+      runs[runs.size - 1].push(Span { text: word, is_phrase: false })
+    }
+  }
+
+  runs
+}
+
+// Breaks a line of the recipe into rows that would fit even if all of it were bold.
+pub fn recipe_rows(line: Line, size: Int, room: Int) -> List<List<Span>> {
+  bold = Style { size, is_bold: true }
+  space = Span { text: " ", is_phrase: false }
+  var rows = List<List<Span>>()
+  for run in unbreakable_runs(line) {
+    if rows.last() is some(row) and row_width(row + [space] + run, bold) <= room * fine_units {
+      rows[rows.size - 1] += [space] + run
+    } else {
+      rows.push(run)
+    }
+  }
+
+  rows
+}
+
+// In fine units, with the phrases in bold.
+fn row_width(row: [Span], style: Style) -> Int {
+  bold = Style { ..style, is_bold: true }
+  row.sum(span => fine_width(span.text, if span.is_phrase { bold } else { style }))
+}
+
+fn span_markup(span: Span) -> Html {
+  if span.is_phrase { "<tspan font-weight='bold'>{span.text}</tspan>" } else { "{span.text}" }
 }
 
 // Sets a line of the recipe with its phrases in bold. Its rows are centered on the baseline y.
@@ -80,19 +112,9 @@ pub fn recipe_line(x: Int, y: Int, room: Int, style: Style, line: Line) -> Html 
   rows = recipe_rows(line, style.size, room)
   var set = List<Html>()
   for at, row in rows {
-    var pieces = List<Html>(), across = 0
-    for stretch in row.split('[') {
-      if stretch.cut(']') is (phrase, some(after)) {
-        pieces.push("<tspan font-weight='bold'>{phrase}</tspan>{after}")
-        across += fine_width(phrase, Style { ..style, is_bold: true }) + fine_width(after, style)
-      } else {
-        pieces.push("{stretch}")
-        across += fine_width(stretch, style)
-      }
-    }
-
     baseline = y + (2 * at + 1 - rows.size) * style.size * 11 / 20
-    set.push(styled(x, baseline, style, across, "{pieces}"))
+    pieces = row.map(span => span_markup(span))
+    set.push(styled(x, baseline, style, row_width(row, style), "{pieces}"))
   }
 
   "{set}"
