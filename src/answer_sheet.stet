@@ -2,8 +2,11 @@
 import markup
 import ./edition { Edition }
 import ./halftone
-import ./paper { Style, left, right }
+import ./masthead
+import ./paper { left, right }
+import ./print_file
 import ./still_life
+import ./typeset { Style }
 import ./wording
 
 const middle = paper.width / 2
@@ -12,7 +15,7 @@ const recipe_room = 760
 const reasoning_left = left + recipe_room + 60
 const heading = Style { size: 36, is_bold: true }
 
-pub fn draw(made: Edition) -> Text { paper.svg_file(sheet(made)) }
+pub fn draw(made: Edition) -> Text { print_file.svg_file(sheet(made)) }
 
 pub fn sheet(made: Edition) -> Html {
   picture = still_life.picture_of(made.recipe.dish, 230, 125)
@@ -22,7 +25,7 @@ pub fn sheet(made: Edition) -> Html {
     recipe(made),
     reasoning(made).0,
   ]
-  paper.sheet(wording.title, wording.label(made.number, made.grade), "The answer sheet", body)
+  masthead.sheet(wording.title, wording.label(made.number, made.grade), "The answer sheet", body)
 }
 
 // The dish's name, the note and the order.
@@ -32,15 +35,15 @@ fn caption(made: Edition) -> Html {
   names = made.solution.order.map(seat => cards[seat].translator.first_name())
   note = Style { size: 70, is_italic: true, align: :middle, color: "#1f3a6e" }
   parts: List<Html> = [
-    paper.text(
+    typeset.text(
       middle,
       1315,
       Style { size: 54, is_bold: true, align: :middle },
       "Grandmother’s {made.recipe.dish.title}",
     ),
-    paper.text(middle, 1425, note, "“{original[original.size - 1].text()}”"),
+    typeset.text(middle, 1425, note, "“{original[original.size - 1].text()}”"),
     paper.rule(left, right, 1490),
-    paper.text(
+    typeset.text(
       middle,
       1548,
       Style { size: 40, align: :middle },
@@ -54,20 +57,20 @@ fn caption(made: Edition) -> Html {
 fn recipe(made: Edition) -> Html {
   original = made.recipe.lines()
   var y = columns_top + 62
-  var parts: List<Html> = [paper.text(left, columns_top, heading, "What she wrote")]
+  var parts: List<Html> = [typeset.text(left, columns_top, heading, "What she wrote")]
   for at, line in original[..original.size - 1] {
-    parts.push(paper.text(left, y, Style { size: 34 }, "{at + 1}."))
+    parts.push(typeset.text(left, y, Style { size: 34 }, "{at + 1}."))
     parts.push(
-      paper.paragraph(left + 44, edit y, recipe_room - 44, Style { size: 34 }, line.text())
+      typeset.paragraph(left + 44, edit y, recipe_room - 44, Style { size: 34 }, line.text())
     )
     y += 18
   }
 
   y += 44
-  parts.push(paper.text(left, y, heading, "Walking the note home"))
+  parts.push(typeset.text(left, y, heading, "Walking the note home"))
   y += 58
   for trail in wording.note_trails(made) {
-    parts.push(paper.paragraph(left, edit y, recipe_room, Style { size: 31 }, trail))
+    parts.push(typeset.paragraph(left, edit y, recipe_room, Style { size: 31 }, trail))
     y += 12
   }
 
@@ -79,13 +82,13 @@ fn reasoning(made: Edition) -> (Html, Int) {
   style = Style { size: 30 }
   var y = columns_top + 62
   var parts: List<Html> = [
-    paper.text(reasoning_left, columns_top, heading, "How to find the order"),
+    typeset.text(reasoning_left, columns_top, heading, "How to find the order"),
   ]
   for step in made.solution.steps {
-    parts.push(paper.text(reasoning_left, y, style, "•"))
+    parts.push(typeset.text(reasoning_left, y, style, "•"))
     words = wording.explain(made.puzzle.cards, step)
     parts.push(
-      paper.paragraph(reasoning_left + 30, edit y, right - reasoning_left - 30, style, words)
+      typeset.paragraph(reasoning_left + 30, edit y, right - reasoning_left - 30, style, words)
     )
     y += 14
   }

@@ -1,10 +1,10 @@
-import ./maker { Grade }
 import ./cookbook
 import ./lines { Line }
-import ./translators { Translator }
+import ./maker { Grade }
 import ./proofreader { misfits, rows_on }
 import ./puzzle { Card }
 import ./samples { Journey, journeys, longest_steps, words_on }
+import ./translators { Translator }
 
 test "the sheet has the dish in dots, the note, the order, the recipe and every step" {
   made = edition.make(2, :medium)
@@ -45,7 +45,7 @@ test "at every grade, no type runs into a margin or other type" {
 test "the reasoning fits even if it has the most steps, and each is as long as a step can be" {
   var made = edition.make(1, :easy)
   steps = longest_steps(cookbook.recipes[each(0..cookbook.recipes.size)])
-  longest = steps.max_by(step => paper.measure(wording.explain(made.puzzle.cards, step), Style {
+  longest = steps.max_by(step => typeset.measure(wording.explain(made.puzzle.cards, step), Style {
     size: 1000,
   })) else panic("a recipe has phrases")
 
@@ -78,7 +78,8 @@ test "the left column fits for every recipe, however far each word of the note h
 test "every dish's name and note fit above the six longest names" {
   var made = edition.make(1, :easy)
   made.recipe = cookbook.recipes[each(0..cookbook.recipes.size)]
-  longest = Translator.all.sorted_by(who => -paper.measure(who.first_name(), Style { size: 1000 }))
+  longest =
+    Translator.all.sorted_by(who => -typeset.measure(who.first_name(), Style { size: 1000 }))
   for seat in 0..6 { made.puzzle.cards[seat].translator = longest[seat] }
   expect misfits(rows_on(caption(made).xml())).is_empty()
 }

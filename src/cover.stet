@@ -2,8 +2,10 @@
 import markup
 import ./book
 import ./edition { Number }
+import ./goose
 import ./maker { Grade }
-import ./paper { Style, left, right }
+import ./paper { left, right }
+import ./typeset { Style }
 import ./wording
 
 const middle = paper.width / 2
@@ -13,13 +15,13 @@ const blue = "#1f3a6e"
 // It's given only numbers and grades, so it can't leak a dish, a note or an order.
 pub fn sheet(contents: [(Number, Grade)]) -> Html {
   remark = Style { size: 54, is_italic: true, align: :middle, color: blue }
-  paper.plain_sheet([
+  paper.sheet([
     frame(),
-    paper.text(middle, 430, Style { size: 180, is_bold: true, align: :middle }, wording.title),
-    paper.text(middle, 545, remark, "A family recipe book, somewhat lost in translation"),
+    typeset.text(middle, 430, Style { size: 180, is_bold: true, align: :middle }, wording.title),
+    typeset.text(middle, 545, remark, "A family recipe book, somewhat lost in translation"),
     geese_in_a_bowl(middle, 1270),
     table_of(contents),
-    paper.text(
+    typeset.text(
       middle,
       2570,
       Style { ..remark, size: 38 },
@@ -43,8 +45,8 @@ fn geese_in_a_bowl(x: Int, y: Int) -> Html {
     <g transform="translate({x} {y})" stroke="#221c18" stroke-width="13" stroke-linejoin="round" stroke-linecap="round">
     <circle cy="-130" r="490" fill="#dce7f1" stroke="none"/>
     <path d="M330 20l215 -400a24 24 0 0 1 42 22l-207 400z" fill="#dcae72"/>
-    <g transform="scale(-4 4)">{paper.goose(68, 28, 6)}</g>
-    <g transform="scale(4)">{paper.goose(68, 34, 12)}</g>
+    <g transform="scale(-4 4)">{goose.draw(68, 28, 6)}</g>
+    <g transform="scale(4)">{goose.draw(68, 34, 12)}</g>
     <path d="M-190 320h380l20 50h-420z" fill="{blue}"/>
     <path d="M-520 20c20 180 170 300 330 305h380c160 -5 310 -125 330 -305z" fill="{blue}"/>
     <path d="M-455 125q455 60 910 0M-365 225q365 45 730 0" fill="none" stroke="#fff" stroke-width="26" stroke-dasharray="0 65"/>
@@ -61,19 +63,19 @@ fn table_of(contents: [(Number, Grade)]) -> Html {
   grade_style = Style { ..style, is_italic: true, align: :end }
   top = 1790 + (book.max_size - contents.size) * pitch / 2
   var parts: List<Html> = [
-    paper.text(middle, top, Style { size: 56, is_bold: true, align: :middle }, "Contents"),
+    typeset.text(middle, top, Style { size: 56, is_bold: true, align: :middle }, "Contents"),
     paper.rule(from - 40, to, top + 28, 3, red),
   ]
   for at, (number, grade) in contents {
     y = top + 105 + at * pitch
     name = "No. {number}"
-    dots_from = from + 55 + paper.measure(name, style)
-    dots_to = to - 25 - paper.measure(grade.name, grade_style)
+    dots_from = from + 55 + typeset.measure(name, style)
+    dots_to = to - 25 - typeset.measure(grade.name, grade_style)
     parts.extend([
-      paper.text(from, y, Style { ..style, is_bold: true, align: :end, color: red }, "{at + 1}."),
-      paper.text(from + 30, y, style, name),
+      typeset.text(from, y, Style { ..style, is_bold: true, align: :end, color: red }, "{at + 1}."),
+      typeset.text(from + 30, y, style, name),
       "<path d='M{dots_from} {y}H{dots_to}' stroke='#a39c8c' stroke-width='5' stroke-linecap='round' stroke-dasharray='0 20'/>\n",
-      paper.text(to, y, grade_style, grade.name),
+      typeset.text(to, y, grade_style, grade.name),
     ])
   }
 

@@ -3,7 +3,9 @@
 import markup
 import ./edition { Edition }
 import ./hints { Level }
-import ./paper { Style, left, right }
+import ./masthead
+import ./paper { left, right }
+import ./typeset { Style }
 import ./wording
 
 const bottom = paper.height - 90
@@ -19,7 +21,7 @@ pub fn sheet(chosen: [Edition]) -> Html {
   var size = 36
   while all_levels(chosen, size).1 > bottom { size -= 1 }
   body = all_levels(chosen, size).0
-  paper.sheet(wording.title, "Hints", "Cover the page, and read just one.", [body])
+  masthead.sheet(wording.title, "Hints", "Cover the page, and read just one.", [body])
 }
 
 // Also returns how far down the page they reach.
@@ -29,19 +31,20 @@ fn all_levels(chosen: [Edition], size: Int) -> (Html, Int) {
     chosen.size,
     at => "{at + 1}. {wording.label(chosen[at].number, chosen[at].grade)}",
   )
-  widest = labels.map(label => paper.measure(label, bold)).max() else panic("a book is never empty")
+  widest =
+    labels.map(label => typeset.measure(label, bold)).max() else panic("a book is never empty")
   hints_left = left + widest + size
 
   var parts = List<Html>(), y = 250
   for level in 1..=3 {
     y += 80
-    parts.push(paper.text(left, y, Style { size: 44, is_bold: true }, heading(level)))
+    parts.push(typeset.text(left, y, Style { size: 44, is_bold: true }, heading(level)))
     parts.push(paper.rule(left, right, y + 20))
     y += 36 + size
     for at, made in chosen {
       hint = hints.text(made.puzzle.cards, made.solution, level)
-      parts.push(paper.text(left, y, bold, labels[at]))
-      parts.push(paper.paragraph(hints_left, edit y, right - hints_left, Style { size }, hint))
+      parts.push(typeset.text(left, y, bold, labels[at]))
+      parts.push(typeset.paragraph(hints_left, edit y, right - hints_left, Style { size }, hint))
       y += size / 2
     }
   }

@@ -1,9 +1,9 @@
 import ./book
 import ./cookbook
+import ./maker
 import ./pencil { Step }
 import ./proofreader { misfits, rows_on }
 import ./samples { longest_steps, words_on }
-import ./maker
 
 test "the page has everyone's first hints, then the second, then the third, and nothing more" {
   chosen = [edition.make(18, :easy), edition.make(2, :medium), edition.make(63, :hard)]
@@ -27,9 +27,9 @@ test "a full book fits in type of 7 points, with the largest numbers and the lon
   made.grade = :medium  // It has the longest name.
   steps = longest_steps(cookbook.recipes[each(0..cookbook.recipes.size)])
   wide = Style { size: 1000 }
-  longest = steps.max_by(step => paper.measure(wording.explain(made.puzzle.cards, step), wide))
+  longest = steps.max_by(step => typeset.measure(wording.explain(made.puzzle.cards, step), wide))
     else panic("a recipe has phrases")
-  wordiest = steps.max_by(step => paper.measure(step.clue.original.text(), wide))
+  wordiest = steps.max_by(step => typeset.measure(step.clue.original.text(), wide))
     else panic("a recipe has phrases")
 
   // A first step has no earlier ones to rely on, so it learns all three facts itself.

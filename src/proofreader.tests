@@ -1,5 +1,6 @@
 // Reads the type on a saved sheet back from its SVG.
-import ./paper { Align }
+import ./paper
+import ./typeset { Align }
 
 // A row of type. Brackets in `marked` show which of its words are bold.
 pub data Row { x: Int, y: Int, size: Int, width: Int, align: Align, marked: Text }

@@ -3,8 +3,11 @@ import markup
 import ./card_wording
 import ./edition { Number }
 import ./maker { Grade }
-import ./paper { Style, left, right }
+import ./masthead
+import ./paper { left, right }
+import ./print_file
 import ./puzzle { Card, Entry, Puzzle }
+import ./typeset { Style }
 import ./wording
 
 const gutter = 30
@@ -15,15 +18,17 @@ const recipe_size = 37
 const recipe_room = column - 120
 
 pub fn draw(given: Puzzle, number: Number, grade: Grade) -> Text {
-  paper.svg_file(sheet(given, number, grade))
+  print_file.svg_file(sheet(given, number, grade))
 }
 
 pub fn sheet(given: Puzzle, number: Number, grade: Grade) -> Html {
   var body = List<Html>(), y = 292
-  body.push(paper.paragraph(left, edit y, right - left, Style { size: 36 }, wording.story))
+  body.push(typeset.paragraph(left, edit y, right - left, Style { size: 36 }, wording.story))
   y += 8
   rules = wording.rules("bold")
-  body.push(paper.paragraph(left, edit y, right - left, Style { size: 31, is_italic: true }, rules))
+  body.push(
+    typeset.paragraph(left, edit y, right - left, Style { size: 31, is_italic: true }, rules)
+  )
 
   for seat, card in given.cards {
     (across, down) = (left + seat % 2 * (column + gutter), 490 + seat / 2 * (card_height + 20))
@@ -34,7 +39,7 @@ pub fn sheet(given: Puzzle, number: Number, grade: Grade) -> Html {
   body.push(recipe(1590, given.entries))
   y = 2690
   body.push(
-    paper.paragraph(
+    typeset.paragraph(
       left,
       edit y,
       right - left,
@@ -42,7 +47,7 @@ pub fn sheet(given: Puzzle, number: Number, grade: Grade) -> Html {
       wording.how_to_reason,
     )
   )
-  paper.sheet(wording.title, wording.label(number, grade), wording.promise(grade), body)
+  masthead.sheet(wording.title, wording.label(number, grade), wording.promise(grade), body)
 }
 
 fn draw_card(x: Int, y: Int, card: Card, sentence: Str) -> Html {
@@ -50,15 +55,15 @@ fn draw_card(x: Int, y: Int, card: Card, sentence: Str) -> Html {
   var parts: List<Html> = [
     paper.box(x, y, column, card_height),
     "<circle cx='{x + 58}' cy='{y + 60}' r='36' fill='#221c18'/>",
-    paper.text(
+    typeset.text(
       x + 58,
       y + 77,
       Style { size: 50, is_bold: true, align: :middle, color: "#fff" },
       who.initial(),
     ),
-    paper.text(x + 110, y + 53, Style { size: 39, is_bold: true }, who.full_name),
-    paper.text(x + column - 24, y + 51, Style { size: 28, align: :end }, "writes {who.language}"),
-    paper.text(x + 110, y + 92, Style { size: 28, is_italic: true }, sentence),
+    typeset.text(x + 110, y + 53, Style { size: 39, is_bold: true }, who.full_name),
+    typeset.text(x + column - 24, y + 51, Style { size: 28, align: :end }, "writes {who.language}"),
+    typeset.text(x + 110, y + 92, Style { size: 28, is_italic: true }, sentence),
     paper.rule(x + 24, x + column - 24, y + 112, 1),
   ]
 
@@ -67,7 +72,7 @@ fn draw_card(x: Int, y: Int, card: Card, sentence: Str) -> Html {
   var across = x + 26
   for stack in entries.chunks(entries_per_stack) {
     for row, entry in stack {
-      parts.push(paper.text(across, y + 154 + 39 * row, style, entry))
+      parts.push(typeset.text(across, y + 154 + 39 * row, style, entry))
     }
 
     across += stack_width(stack, style)
@@ -80,7 +85,7 @@ const entries_per_stack = 4
 
 fn stack_width(stack: [Text], style: Style) -> Int {
   widest =
-    stack.map(entry => paper.measure(entry, style)).max() else panic("a stack is never empty")
+    stack.map(entry => typeset.measure(entry, style)).max() else panic("a stack is never empty")
   widest + style.size
 }
 
@@ -99,12 +104,12 @@ fn order_boxes(y: Int) -> Html {
   label = Style { size: 38, is_italic: true }
   arrow = Style { size: 44, align: :middle }
   var parts: List<Html> = [
-    paper.text(left, y + 64, label, "Grandmother"),
-    paper.text(right, y + 64, Style { ..label, align: :end }, "The newspaper"),
+    typeset.text(left, y + 64, label, "Grandmother"),
+    typeset.text(right, y + 64, Style { ..label, align: :end }, "The newspaper"),
   ]
   for place in 0..=6 {
     x = left + 270 + place * 212
-    parts.push(paper.text(x, y + 64, arrow, "→"))
+    parts.push(typeset.text(x, y + 64, arrow, "→"))
     if place < 6 { parts.push(paper.box(x + 46, y, 120, 104)) }
   }
 
@@ -118,10 +123,10 @@ fn recipe(top: Int, entries: [Entry]) -> Html {
   heading = Style { size: 42, is_bold: true, align: :middle }
   var parts: List<Html> = [
     clipping(left, top, column, height),
-    paper.text(left + column / 2, top + 74, heading, "A READER’S FAMILY RECIPE"),
+    typeset.text(left + column / 2, top + 74, heading, "A READER’S FAMILY RECIPE"),
     paper.rule(left + 30, left + column - 30, top + 98, 3),
     paper.box(card, top, column, height),
-    paper.text(
+    typeset.text(
       card + column / 2,
       top + 74,
       Style { ..heading, is_bold: false, is_italic: true },
@@ -133,14 +138,14 @@ fn recipe(top: Int, entries: [Entry]) -> Html {
   for at, entry in entries {
     y = top + 162 + at * row_height
     label = if at == entries.size - 1 { "P.S." } else { "{at + 1}." }
-    parts.push(paper.text(left + 72, y, Style { size: 30, align: :end }, label))
+    parts.push(typeset.text(left + 72, y, Style { size: 30, align: :end }, label))
     parts.push(
-      paper.recipe_line(left + 90, y, recipe_room, Style { size: recipe_size }, entry.printed)
+      typeset.recipe_line(left + 90, y, recipe_room, Style { size: recipe_size }, entry.printed)
     )
     parts.push(paper.rule(card + 24, card + column - 24, y + 38, 2, "#9db3c8"))
     if entry.remembered is some(original) {
       ink = Style { size: recipe_size, is_italic: true, color: "#1f3a6e" }
-      parts.push(paper.recipe_line(card + 40, y, recipe_room, ink, original))
+      parts.push(typeset.recipe_line(card + 40, y, recipe_room, ink, original))
     }
   }
 

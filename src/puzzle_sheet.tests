@@ -58,7 +58,7 @@ test "the bold words are the text's bracketed ones, and each memory stands besid
 test "a line of any recipe has just its phrases in bold, wherever its rows break" {
   line = cookbook.recipes[each(0..cookbook.recipes.size)].lines()[each(0..9)]
   for room in [recipe_room, recipe_room / 2, recipe_room / 3] {
-    rows = rows_on(paper.recipe_line(0, 0, room, Style { size: recipe_size }, line).xml())
+    rows = rows_on(typeset.recipe_line(0, 0, room, Style { size: recipe_size }, line).xml())
     stretches = rows.map(row => row.marked).join(" ").replace("]", "[").split('[').map(s => "{s}")
     expect stretches.size == 2 * line.phrases.size + 1
     for at, plain in line.wording { expect stretches[2 * at] == plain }
@@ -69,7 +69,7 @@ test "a line of any recipe has just its phrases in bold, wherever its rows break
 test "lines fit their rows, and cards need no type below 7 points" {
   made = edition.make(each(1..=60), :easy)
   for entry in made.puzzle.entries {
-    expect paper.recipe_rows(entry.printed, recipe_size, recipe_room).size <= 2
+    expect typeset.recipe_rows(entry.printed, recipe_size, recipe_room).size <= 2
   }
 
   for card in made.puzzle.cards { expect entry_style(card_wording.entries(card)).size >= 25 }
@@ -86,12 +86,12 @@ test "every line of every recipe fits two rows, however long its nonsense is" {
   style = Style { size: 1000, is_bold: true }
   for line in recipe.lines() {
     widest = line.phrases.map(phrase => {
-      journeys(phrase).map(journey => journey.end).max_by(end => paper.measure(end.text(), style))
+      journeys(phrase).map(journey => journey.end).max_by(end => typeset.measure(end.text(), style))
         else panic("a phrase can always stay as it is")
     })
 
-    expect paper.recipe_rows(line, recipe_size, recipe_room).size <= 2
-    expect paper.recipe_rows(Line { ..line, phrases: widest }, recipe_size, recipe_room).size <= 2
+    expect typeset.recipe_rows(line, recipe_size, recipe_room).size <= 2
+    expect typeset.recipe_rows(Line { ..line, phrases: widest }, recipe_size, recipe_room).size <= 2
   }
 }
 
@@ -122,7 +122,7 @@ test "no card of any puzzle needs type below 7 points, even with a widest entry 
   for translator in Translator.all {
     fullest = Card { translator, failing: translator.failing().limited_to(word => reach.has(word)) }
     widest = card_wording.entries(fullest)
-      .sorted_by(entry => paper.measure(entry, Style { size: 1000 }))
+      .sorted_by(entry => typeset.measure(entry, Style { size: 1000 }))
       .last_items(max_card_entries.ceil_div(entries_per_stack))
       .flat_map(entry => List.filled(entries_per_stack, entry))
     expect entry_style(widest).size >= 25

@@ -1,5 +1,4 @@
 import ./edition { Number }
-import ./lines
 import ./maker { Grade }
 import ./proofreader { misfits, rows_on }
 import ./wording
@@ -19,10 +18,3 @@ test "the number and the grade stay clear of the geese" (number: Number, grade: 
 }
 
 test "so does the largest number" { expect_masthead_fits(Int.max_value(), each(Grade.all)) }
-
-test "a row is held to its width in Times, with its bold and its slanted letters" {
-  (is_italic, expected) = each((false, 5166), (true, 5055))
-  line = lines.line("Add [1 egg]")
-  set = recipe_line(0, 0, 9000, Style { size: 1000, is_italic }, line)
-  expect rows_on(set.xml()).map(row => row.width) == [expected]
-}
