@@ -2,29 +2,36 @@
 import markup
 
 // A sheet has its own margins. If a browser insists on more, it shrinks to fit inside them.
-const print_rules =
-  `@page { margin: 0 } @media print { svg { max-width: 100%; max-height: 100vh } }`
+const no_margins = `@page { margin: 0 }`
+const shrink_to_fit = `@media print { svg { max-width: 100%; max-height: 100vh } }`
+
+const svg_rules: List<Text> = [no_margins, shrink_to_fit]
+
+const html_rules: List<Text> = [
+  no_margins,
+  `body { margin: 0 }`,
+  `svg { display: block; margin: 0 auto }`,
+  `section { break-inside: avoid }`,
+  `section + section { break-before: page }`,
+  shrink_to_fit,
+  `@media screen { body { background: #d8d3c8 } section { margin: 8mm 0 } }`,
+]
 
 // The rules stay outside the drawing, so that it's the same in a book.
 pub fn svg_file(drawn: Html) -> Text {
-  "<?xml-stylesheet type='text/css' href='data:text/css,{print_rules.percent_encode()}'?>\n"
-    + drawn.xml()
+  rules = svg_rules.join(" ").percent_encode()
+  "<?xml-stylesheet type='text/css' href='data:text/css,{rules}'?>\n" + drawn.xml()
 }
 
-// Prints one sheet to a page. If a browser insists on margins, the sheets shrink to fit inside
-// them.
+// An Html allows no interpolation in a style element, so the parts are joined as text.
 pub fn html_file(title: Str, sheets: [Html]) -> Text {
-  var pages = List<Html>()
-  for drawn in sheets { pages.push("<section>\n{drawn}</section>\n") }
-  whole: Html = """
+  head: Html = """
     <!doctype html>
     <html lang="en">
     <meta charset="utf-8">
     <title>{title}</title>
-    {page_rules}{pages}</html>
-
     """
-  whole.into_text()
+  var file = "{head.text()}\n<style>\n{html_rules.join("\n")}\n</style>\n"
+  for drawn in sheets { file.add("<section>\n{drawn.text()}</section>\n") }
+  file + "</html>\n"
 }
-
-const page_rules: Html = embed "page_rules.html"
