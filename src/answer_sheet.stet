@@ -2,6 +2,7 @@
 import markup
 import ./edition { Edition }
 import ./halftone
+import ./inks
 import ./masthead
 import ./paper { left, right }
 import ./print_file
@@ -33,7 +34,7 @@ fn caption(made: Edition) -> Html {
   cards = made.puzzle.cards
   original = made.recipe.lines()
   names = made.solution.order.map(seat => cards[seat].translator.first_name())
-  note = Style { size: 70, is_italic: true, align: :middle, color: "#1f3a6e" }
+  note = Style { size: 70, is_italic: true, align: :middle, color: inks.blue }
   parts: List<Html> = [
     typeset.text(
       middle,

@@ -4,10 +4,13 @@ import ./goose
 import ./paper { left, right }
 import ./typeset { Style }
 
+// The label has the room from here, just past the second goose's tail, to the right margin.
+const label_left = 1400
+
 // A very long number is set smaller, to keep it off the geese.
 fn label_style(label: Str) -> Style {
   var style = Style { size: 40, is_bold: true, align: :end }
-  while typeset.measure(label, style) > right - 1400 { style.size -= 1 }
+  while typeset.measure(label, style) > right - label_left { style.size -= 1 }
   style
 }
 

@@ -2,6 +2,7 @@
 import markup
 import ./card_wording
 import ./edition { Number }
+import ./inks
 import ./maker { Grade }
 import ./masthead
 import ./paper { left, right }
@@ -54,11 +55,11 @@ fn draw_card(x: Int, y: Int, card: Card, sentence: Str) -> Html {
   who = card.translator
   var parts: List<Html> = [
     paper.box(x, y, column, card_height),
-    "<circle cx='{x + 58}' cy='{y + 60}' r='36' fill='#221c18'/>",
+    "<circle cx='{x + 58}' cy='{y + 60}' r='36' fill='{inks.black}'/>",
     typeset.text(
       x + 58,
       y + 77,
-      Style { size: 50, is_bold: true, align: :middle, color: "#fff" },
+      Style { size: 50, is_bold: true, align: :middle, color: inks.white },
       who.initial(),
     ),
     typeset.text(x + 110, y + 53, Style { size: 39, is_bold: true }, who.full_name),
@@ -132,7 +133,7 @@ fn recipe(top: Int, entries: [Entry]) -> Html {
       Style { ..heading, is_bold: false, is_italic: true },
       "What Grandmother wrote",
     ),
-    paper.rule(card, card + column, top + 98, 3, "#b5483c"),
+    paper.rule(card, card + column, top + 98, 3, inks.red),
   ]
 
   for at, entry in entries {
@@ -144,8 +145,8 @@ fn recipe(top: Int, entries: [Entry]) -> Html {
     )
     parts.push(paper.rule(card + 24, card + column - 24, y + 38, 2, "#9db3c8"))
     if entry.remembered is some(original) {
-      ink = Style { size: recipe_size, is_italic: true, color: "#1f3a6e" }
-      parts.push(typeset.recipe_line(card + 40, y, recipe_room, ink, original))
+      handwriting = Style { size: recipe_size, is_italic: true, color: inks.blue }
+      parts.push(typeset.recipe_line(card + 40, y, recipe_room, handwriting, original))
     }
   }
 
@@ -164,5 +165,5 @@ fn clipping(x: Int, y: Int, across: Int, down: Int) -> Html {
     corners.push("{x + across * at / (2 * teeth)},{y + down - at % 2 * 12}")
   }
 
-  "<polygon points='{corners.join(" ")}' fill='#f5f1e6' stroke='#a39c8c' stroke-width='2'/>\n"
+  "<polygon points='{corners.join(" ")}' fill='#f5f1e6' stroke='{inks.gray}' stroke-width='2'/>\n"
 }

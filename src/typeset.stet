@@ -1,6 +1,7 @@
 // Measures type, and sets it on a sheet.
 import markup
 import unicode/wrapping
+import ./inks
 import ./lines { Line, Span }
 import ./times
 
@@ -11,7 +12,7 @@ pub data Style {
   is_bold: Bool = false,
   is_italic: Bool = false,
   align: Align = :start,
-  color: Str = "#221c18",
+  color: Str = inks.black,
 }
 
 // How wide the text is in Times. It's set to that width in any other font too.
