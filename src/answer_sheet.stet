@@ -24,7 +24,7 @@ pub fn sheet(made: Edition) -> Html {
     halftone.print(picture, left, 255, right - left, 1000),
     caption(made),
     recipe(made),
-    reasoning(made).0,
+    reasoning(made),
   ]
   masthead.sheet(wording.title, wording.label(made.number, made.grade), "The answer sheet", body)
 }
@@ -78,8 +78,7 @@ fn recipe(made: Edition) -> Html {
   "{parts}"
 }
 
-// Also returns how far down the page it reaches.
-fn reasoning(made: Edition) -> (Html, Int) {
+fn reasoning(made: Edition) -> Html {
   style = Style { size: 30 }
   var y = columns_top + 62
   var parts: List<Html> = [
@@ -94,5 +93,5 @@ fn reasoning(made: Edition) -> (Html, Int) {
     y += 14
   }
 
-  ("{parts}", y)
+  "{parts}"
 }

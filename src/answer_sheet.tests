@@ -29,15 +29,17 @@ test "the picture is of the recipe's own dish" {
   expect draw(made).contains(halftone.print(picture, left, 255, right - left, 1000).xml())
 }
 
+// This asks for a blank row more than `misfits` does.
 test "the reasoning ends above the bottom margin" {
   set_time_limit(120s)
-  expect reasoning(edition.make(each(1..=20), each(Grade.all))).1 <= paper.height - 50
+  rows = rows_on(reasoning(edition.make(each(1..=20), each(Grade.all))).xml())
+  expect rows[rows.size - 1].y <= paper.height - 100
 }
 
 test "at every grade, no type runs into a margin or other type" {
   set_time_limit(120s)
   made = edition.make(each(21..=40), each(Grade.all))
-  (steps, arguments) = (rows_on(recipe(made).xml()), rows_on(reasoning(made).0.xml()))
+  (steps, arguments) = (rows_on(recipe(made).xml()), rows_on(reasoning(made).xml()))
   expect misfits(rows_on(caption(made).xml()) + steps + arguments).is_empty()
   expect steps.all(row => row.extent().right <= left + recipe_room)
 }
@@ -50,7 +52,7 @@ test "the reasoning fits even if it has the most steps, and each is as long as a
   })) else panic("a recipe has phrases")
 
   made.solution.steps = List.filled(maker.max_steps, longest)
-  expect misfits(rows_on(reasoning(made).0.xml())).is_empty()
+  expect misfits(rows_on(reasoning(made).xml())).is_empty()
 }
 
 // Has every word of the note go on this journey, with idle translators to make up the six.
