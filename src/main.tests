@@ -24,19 +24,35 @@ test "the answer has the dish and the note, and the puzzle has neither" with sce
   })
 }
 
-test "an answer needs a grade" with scenarios {
-  with_tool(() => {
-    refusal = run_command("answer --number 3")
-    expect refusal.exit_code == 2 and refusal.stdout == "" and refusal.stderr.contains("grade")
-  })
-}
-
-test "a wrong command line is refused" with scenarios {
-  arguments =
-    each("", "puzzle -n 0", "puzzle -n x", "puzzle -g fiendish", "answer -n 3", "answer -g easy")
+test "a wrong command line, or a book that can't be made, is refused with the reason"
+    with scenarios {
+  set_time_limit(120s)
+  (arguments, culprit) = each(
+    ("", "command"),
+    ("puzzle -n 0", "number"),
+    ("puzzle -n x", "number"),
+    ("puzzle -g fiendish", "grade"),
+    ("answer -n 3", "grade"),
+    ("answer --number 3", "grade"),
+    ("answer -g easy", "number"),
+    ("hint -n 3", "grade"),
+    ("hint -g easy", "number"),
+    ("hint -n 3 -g easy --level 0", "level"),
+    ("hint -n 3 -g easy --level 4", "level"),
+    ("book out --from 0", "from"),
+    ("book out --from 1 --size 9", "size"),
+    ("book out --from 1 --size 0", "size"),
+    ("book out --from 1 --last 0", "--last"),
+    ("book out --from 1 --last -1", "--last"),
+    ("book out --from 1 --last eighty", "--last"),
+    ("book out --from 1 --last 9223372036854775808", "--last"),
+    ("book out --from 1 --last 80", "--last: No. 80 can't end a book at hard"),
+    ("book out --from 9223372036854775807 --size 2", "numbers run out"),
+    ("book out --from 9223372036854775807 --size 3 --grade medium --last 80", "numbers run out"),
+  )
   with_tool(() => {
     refusal = run_command(arguments)
-    expect refusal.exit_code == 2 and refusal.stdout == ""
+    expect refusal.exit_code == 2 and refusal.stdout == "" and refusal.stderr.contains(culprit)
   })
 }
 
@@ -115,19 +131,6 @@ test "hints are printed exactly as the owner gave them" with scenarios {
   })
 }
 
-test "a hint needs a number, a grade and a level from 1 to 3" with scenarios {
-  (arguments, culprit) = each(
-    ("-n 3", "grade"),
-    ("-g easy", "number"),
-    ("-n 3 -g easy --level 0", "level"),
-    ("-n 3 -g easy --level 4", "level"),
-  )
-  with_tool(() => {
-    refusal = run_command("hint {arguments}")
-    expect refusal.exit_code == 2 and refusal.stdout == "" and refusal.stderr.contains(culprit)
-  })
-}
-
 test "book makes the folder, replaces older files, and reports the contents" with scenarios {
   set_time_limit(120s)
   chosen = [3, 6, 7].map(number => edition.make(number, :medium))
@@ -160,22 +163,6 @@ test "a book with a chosen ending has it in both files, and leaves the ordinary 
     for kind in ["puzzles", "answers"] {
       expect read_file("out/{ordinary}-{kind}.html") == "ordinary"
     }
-  })
-}
-
-test "an ending that isn't a puzzle number, or can't end the book, is refused" with scenarios {
-  set_time_limit(120s)
-  (arguments, culprit) = each(
-    ("--from 1 --last 0", "--last"),
-    ("--from 1 --last -1", "--last"),
-    ("--from 1 --last eighty", "--last"),
-    ("--from 1 --last 9223372036854775808", "--last"),
-    ("--from 1 --last 80", "--last: No. 80 can't end a book at hard"),
-    ("--from 9223372036854775807 --size 3 --grade medium --last 80", "numbers run out"),
-  )
-  with_tool(() => {
-    refusal = run_command("book out {arguments}")
-    expect refusal.exit_code == 2 and refusal.stdout == "" and refusal.stderr.contains(culprit)
   })
 }
 
@@ -230,19 +217,6 @@ test "a random book is named for the start that makes it again" with scenarios {
     from = (first.stdout.cut_text("Saved geese-book-").1 else panic("no name")).cut('-').0
     expect first.exit_code == 0 and first.stdout.contains("{from}-1-mixed-puzzles.html")
     expect run_command("book again --size 1 --from {from}") == first
-  })
-}
-
-test "a size out of range, or running out of numbers, is refused" with scenarios {
-  (arguments, culprit) = each(
-    ("--from 1 --size 9", "size"),
-    ("--from 1 --size 0", "size"),
-    ("--from 0", "from"),
-    ("--from 9223372036854775807 --size 2", "numbers run out"),
-  )
-  with_tool(() => {
-    refusal = run_command("book out {arguments}")
-    expect refusal.exit_code == 2 and refusal.stdout == "" and refusal.stderr.contains(culprit)
   })
 }
 
