@@ -1,9 +1,9 @@
 import ./cookbook
 import ./lines { Line }
 import ./maker { Grade }
-import ./proofreader { misfits, rows_on }
+import ./proofreader { misfits, rows_on, words_on }
 import ./puzzle { Card }
-import ./samples { Journey, journeys, longest_steps, words_on }
+import ./samples { Journey, journeys, longest_steps }
 import ./translators { Translator }
 
 test "the sheet has the dish in dots, the note, the order, the recipe and every step" {

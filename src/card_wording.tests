@@ -5,9 +5,10 @@ import ./failings { Failing }
 import ./lines { Line, word_named }
 import ./maker { Grade }
 import ./plain_text
+import ./proofreader { words_on }
 import ./puzzle { Cards, Entry }
 import ./puzzle_sheet
-import ./samples { Journey, cards_of, journeys, random_card, words_on }
+import ./samples { Journey, cards_of, journeys, random_card }
 import ./translators { Translator }
 
 type Medium = text | sheet

@@ -1,7 +1,6 @@
 import ./lines
 import ./cookbook { Dish, Note }
-import ./proofreader { misfits, rows_on }
-import ./samples { words_on }
+import ./proofreader { misfits, rows_on, words_on }
 import ./translators { Translator }
 
 test "the cover has the title, two geese, and each place's number and grade" {

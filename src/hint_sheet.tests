@@ -2,8 +2,8 @@ import ./book
 import ./cookbook
 import ./maker
 import ./pencil { Step }
-import ./proofreader { misfits, rows_on }
-import ./samples { longest_steps, words_on }
+import ./proofreader { misfits, rows_on, words_on }
+import ./samples { longest_steps }
 
 test "the page has everyone's first hints, then the second, then the third, and nothing more" {
   chosen = [edition.make(18, :easy), edition.make(2, :medium), edition.make(63, :hard)]

@@ -2,8 +2,11 @@
 import ./paper
 import ./typeset { Align }
 
-// A row of type. Brackets in `marked` show which of its words are bold.
-pub data Row { x: Int, y: Int, size: Int, width: Int, align: Align, marked: Text }
+// A row of type. `marked` is its words, with brackets around those that are bold.
+pub data Row { x: Int, y: Int, size: Int, width: Int, align: Align, words: Text, marked: Text }
+
+const bold_start = "<tspan font-weight='bold'>"
+const bold_end = "</tspan>"
 
 fn attribute(tag: Str, name: Str) -> Str {
   (tag.cut_text(" {name}=\"").1 else panic("an attribute is missing")).cut('"').0
@@ -13,10 +16,20 @@ fn number(tag: Str, name: Str) -> Int {
   attribute(tag, name).to_float()?.ceil().to_int() else panic("not a number")
 }
 
+// Tests look through the rows for secrets, so no words may be anywhere else in the file.
+fn has_words_outside_rows(svg: Str) -> Bool {
+  svg.split('<').any(tag => {
+    (name, some(after)) = tag.cut('>') else return not tag.is_blank()
+    not after.is_blank() and not ["text", "tspan", "/tspan"].has(name.cut(' ').0)
+  })
+}
+
 pub fn rows_on(svg: Str) -> List<Row> {
+  if has_words_outside_rows(svg) { panic("words that aren't in a row") }
   svg.split_text("<text").list()[1..].map(element => {
     (tag, some(content)) = element.cut_text("</text>").0.cut('>') else panic("an open tag")
-    words = content.replace("<tspan font-weight='bold'>", "[").replace("</tspan>", "]")
+    words = content.replace(bold_start, "").replace(bold_end, "")
+    bracketed = content.replace(bold_start, "[").replace(bold_end, "]")
     if words.contains("<") { panic("markup that this reader doesn't know") }
     Row {
       x: number(tag, "x"),
@@ -24,10 +37,14 @@ pub fn rows_on(svg: Str) -> List<Row> {
       size: number(tag, "font-size"),
       width: number(tag, "textLength"),
       align: Align.from_name(attribute(tag, "text-anchor")) else panic("not an alignment"),
-      marked: if attribute(tag, "font-weight") == "bold" { "[{words}]" } else { words },
+      words,
+      marked: if attribute(tag, "font-weight") == "bold" { "[{bracketed}]" } else { bracketed },
     }
   })
 }
+
+// What a sheet says, with a line for each row of type.
+pub fn words_on(svg: Str) -> Text { rows_on(svg).map(row => "{row.words}\n").join("") }
 
 // The paper that a row covers, in any font, since the sheet gives its width.
 pub data Extent { left: Int, right: Int, top: Int, bottom: Int }
@@ -66,7 +83,16 @@ pub fn misfits(rows: [Row]) -> List<Text> {
 }
 
 test "type that runs over the edge or into other type is noticed" {
-  row = Row { x: 1000, y: 1000, size: 30, width: 122, align: :start, marked: "two [geese]" }
+  row = Row {
+    x: 1000,
+    y: 1000,
+    size: 30,
+    width: 122,
+    align: :start,
+    words: "two geese",
+    marked: "two [geese]",
+  }
+
   expect misfits([row, Row { ..row, y: 1036 }, Row { ..row, align: :end }]).is_empty()
   for stray in [
     Row { ..row, x: paper.right - 100 },
@@ -76,4 +102,9 @@ test "type that runs over the edge or into other type is noticed" {
   ] {
     expect misfits([row, stray]).size == 1
   }
+}
+
+test "words outside the rows are noticed" {
+  expect has_words_outside_rows("<svg><title>Plum Cake</title></svg>")
+  expect not has_words_outside_rows("<svg>\n<text x='1'>Add <tspan>salt</tspan>.</text>\n</svg>")
 }

@@ -2,8 +2,8 @@ import ./cookbook { Recipe }
 import ./lines { Line, Phrase }
 import ./maker { max_card_entries }
 import ./plain_text
-import ./proofreader { Row, misfits, rows_on }
-import ./samples { journeys, words_on }
+import ./proofreader { Row, misfits, rows_on, words_on }
+import ./samples { journeys }
 import ./translators { Translator }
 import ./words { Word }
 

@@ -86,13 +86,3 @@ pub fn puzzle_of(cards: Cards, memories: [(Str, Str)]) -> Puzzle {
 pub fn relay() -> Cards {
   cards_of(["apple/bowl", "bowl/carrot", "carrot/chair", "chair/cup", "cup/door", "door/egg"])
 }
-
-// What an SVG file says, with a line for each row of type.
-pub fn words_on(svg: Str) -> Text {
-  svg.replace("</text>\n", "</text>|")
-    .split('<')
-    .map(tag => tag.cut('>').1 else "")
-    .join("")
-    .replace("\n", "")
-    .replace("|", "\n")
-}
