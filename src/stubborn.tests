@@ -44,7 +44,7 @@ test "a word is given away by the newspaper's version of a remembered line, what
   expect is_stubborn(puzzle_of(cards, [("[carrot]", "[bowl]")]), :carrot, :apple)
 }
 
-test "the notes that the review could read without the order have no stubborn word" {
+test "a real puzzle has no stubborn word if its note can be read without the order" {
   expect not has_stubborn_word(edition.make(13, :easy))
   expect not has_stubborn_word(edition.make(2, :medium))
   expect has_stubborn_word(edition.make(3, :medium))
