@@ -3,7 +3,7 @@ import ./lines { Line }
 import ./maker { Grade }
 import ./proofreader { misfits, rows_on, words_on }
 import ./puzzle { Card }
-import ./samples { Journey, journeys, longest_steps }
+import ./samples { Journey, journeys, widest_step }
 import ./translators { Translator }
 
 test "the sheet has the dish in dots, the note, the order, the recipe and every step" {
@@ -46,11 +46,7 @@ test "at every grade, no type runs into a margin or other type" {
 
 test "the reasoning fits even if it has the most steps, and each is as long as a step can be" {
   var made = edition.make(1, :easy)
-  steps = longest_steps(cookbook.recipes[each(0..cookbook.recipes.size)])
-  longest = steps.max_by(step => typeset.measure(wording.explain(made.puzzle.cards, step), Style {
-    size: 1000,
-  })) else panic("a recipe has phrases")
-
+  longest = widest_step(cookbook.recipes[each(0..cookbook.recipes.size)], made.puzzle.cards)
   made.solution.steps = List.filled(maker.max_steps, longest)
   expect misfits(rows_on(reasoning(made).xml())).is_empty()
 }

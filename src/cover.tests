@@ -1,6 +1,5 @@
-import ./lines
-import ./cookbook { Dish, Note }
 import ./proofreader { misfits, rows_on, words_on }
+import ./samples { secrets }
 import ./translators { Translator }
 
 test "the cover has the title, two geese, and each place's number and grade" {
@@ -13,10 +12,8 @@ test "the cover has the title, two geese, and each place's number and grade" {
 
 test "the cover names no dish, note or translator" {
   said = words_on(sheet([(1, each(Grade.all))]).xml()).lower_ascii()
-  for secret in Dish.all.map(dish => "{dish.title}")
-      + Note.all.map(note => lines.line(note.source).text())
-      + Translator.all.map(who => "{who.first_name()}") {
-    expect not said.contains(secret.lower_ascii())
+  for secret in secrets() + Translator.all.map(who => who.first_name().lower_ascii()) {
+    expect not said.contains(secret)
   }
 }
 

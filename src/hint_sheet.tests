@@ -3,7 +3,7 @@ import ./cookbook
 import ./maker
 import ./pencil { Step }
 import ./proofreader { misfits, rows_on, words_on }
-import ./samples { longest_steps }
+import ./samples { longest_steps, widest_step }
 
 test "the page has everyone's first hints, then the second, then the third, and nothing more" {
   chosen = [edition.make(18, :easy), edition.make(2, :medium), edition.make(63, :hard)]
@@ -25,11 +25,10 @@ test "a full book fits in type of 7 points, with the largest numbers and the lon
   var made = edition.make(1, :easy)
   made.number = Int.max_value()
   made.grade = :medium  // It has the longest name.
-  steps = longest_steps(cookbook.recipes[each(0..cookbook.recipes.size)])
-  wide = Style { size: 1000 }
-  longest = steps.max_by(step => typeset.measure(wording.explain(made.puzzle.cards, step), wide))
-    else panic("a recipe has phrases")
-  wordiest = steps.max_by(step => typeset.measure(step.clue.original.text(), wide))
+  recipe = cookbook.recipes[each(0..cookbook.recipes.size)]
+  longest = widest_step(recipe, made.puzzle.cards)
+  wordiest = longest_steps(recipe)
+      .max_by(step => typeset.measure(step.clue.original.text(), Style { size: 1000 }))
     else panic("a recipe has phrases")
 
   // A first step has no earlier ones to rely on, so it learns all three facts itself.

@@ -1,8 +1,7 @@
-import ./cookbook { Dish, Note }
 import ./edition
-import ./lines
 import ./maker { Grade }
 import ./plain_text
+import ./samples { secrets }
 
 fn between(text: Str, opening: Str, closing: Str) -> Str {
   (text.cut_text(opening).1 else panic("the answer is worded otherwise")).cut_text(closing).0
@@ -31,10 +30,7 @@ test "a hint is one line, with no dish, no note and at most three translators" {
   for level in 1..=3 {
     hint = text(made.puzzle.cards, made.solution, level)
     expect not hint.contains("\n")
-    for secret in Dish.all.map(dish => "{dish.title}")
-        + Note.all.map(note => lines.line(note.source).text()) {
-      expect not hint.lower_ascii().contains(secret.lower_ascii())
-    }
+    for secret in secrets() { expect not hint.lower_ascii().contains(secret) }
 
     // The words that open a sentence have the only capitals that aren't someone's initial.
     bare = hint.replace("In line", "")

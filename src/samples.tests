@@ -1,12 +1,14 @@
 // Small puzzles that tests can write by hand.
 import random
-import ./cookbook { Recipe }
+import ./cookbook { Dish, Note, Recipe }
 import ./failings { Failing }
 import ./lines { Phrase, line }
 import ./maker { max_card_entries }
 import ./pencil { Clue, Fact, Step }
 import ./puzzle { Card, Cards, Entry, Puzzle }
 import ./translators { Translator, pairs }
+import ./typeset { Style }
+import ./wording
 
 // Cards for Agnes to Fergus, who swap just the given pairs.
 pub fn cards_of(swaps: [Str; 6]) -> Cards {
@@ -51,7 +53,7 @@ pub fn journeys(start: Phrase) -> List<Journey> {
 }
 
 // Every fact about three suspects is mentioned, and all but one of their orders.
-fn longest_step(original: Phrase, printed: Phrase) -> Step {
+fn fullest_step(original: Phrase, printed: Phrase) -> Step {
   ways = puzzle.arrangements([0, 1, 2])
   Step {
     round: 2,
@@ -68,8 +70,21 @@ pub fn longest_steps(recipe: Recipe) -> List<Step> {
     .flat_map(
       phrase => journeys(phrase)
         .filter(journey => journey.hands.size <= pencil.max_suspects)
-        .map(journey => longest_step(phrase, journey.end))
+        .map(journey => fullest_step(phrase, journey.end))
     )
+}
+
+// Of those, the one whose explanation is widest on paper.
+pub fn widest_step(recipe: Recipe, cards: Cards) -> Step {
+  longest_steps(recipe)
+      .max_by(step => typeset.measure(wording.explain(cards, step), Style { size: 1000 }))
+    else panic("a recipe has phrases")
+}
+
+// What no cover or hint may say: each dish's title and each note, in lower case.
+pub fn secrets() -> List<Text> {
+  Dish.all.map(dish => dish.title.lower_ascii())
+    + Note.all.map(note => line(note.source).text().lower_ascii())
 }
 
 // Each memory is an original and what was printed.
