@@ -18,6 +18,7 @@ test "every recipe can be set at every grade" {
   expect draft.solution.rounds == grade.rounds
   expect draft.puzzle.entries.count(entry => entry.remembered is not none) is 3 | 4
   expect draft.puzzle.entries[8].remembered is none
+  expect draft.puzzle.cards.all(card => card.failing.size() <= max_card_entries)
 }
 
 test "the search gives up when its attempts run out, and more of them don't change its puzzle" {

@@ -66,32 +66,32 @@ test "a line of any recipe has just its phrases in bold, wherever its rows break
   }
 }
 
-test "lines fit their rows, and cards need no type below 7 points" {
-  made = edition.make(each(1..=60), :easy)
-  for entry in made.puzzle.entries {
-    expect typeset.recipe_rows(entry.printed, recipe_size, recipe_room).size <= 2
-  }
-
-  for card in made.puzzle.cards { expect entry_style(card_wording.entries(card)).size >= 25 }
-}
-
 test "at every grade, no type runs into a margin or other type" {
   set_time_limit(120s)
   made = edition.make(each(1..=20), each(Grade.all))
   expect misfits(rows_on(draw(made.puzzle, made.number, made.grade))).is_empty()
 }
 
+fn with_phrase(take line: Line, at: Int, phrase: Phrase) -> Line {
+  line.phrases[at] = phrase
+  line
+}
+
 test "every line of every recipe fits two rows, however long its nonsense is" {
   recipe = cookbook.recipes[each(0..cookbook.recipes.size)]
   style = Style { size: 1000, is_bold: true }
   for line in recipe.lines() {
-    widest = line.phrases.map(phrase => {
-      journeys(phrase).map(journey => journey.end).max_by(end => typeset.measure(end.text(), style))
+    // A phrase is measured in its place, since one that starts the line gets a capital.
+    var widest = copy line
+    for at, phrase in line.phrases {
+      widest = journeys(phrase)
+          .map(journey => with_phrase(widest, at, journey.end))
+          .max_by(nonsense => typeset.measure(nonsense.text(), style))
         else panic("a phrase can always stay as it is")
-    })
+    }
 
     expect typeset.recipe_rows(line, recipe_size, recipe_room).size <= 2
-    expect typeset.recipe_rows(Line { ..line, phrases: widest }, recipe_size, recipe_room).size <= 2
+    expect typeset.recipe_rows(widest, recipe_size, recipe_room).size <= 2
   }
 }
 

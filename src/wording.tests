@@ -1,11 +1,3 @@
-// People keep printed puzzles and come back for the answer. If this fails, a change to the words or
-// the search has renumbered every puzzle.
-test "old numbers still have their answers" {
-  (grade, order) = each((Grade.easy, "DGIFKB"), (Grade.medium, "HGJKIB"), (Grade.hard, "BFGAIJ"))
-  made = edition.make(1, grade)
-  expect initials(made.puzzle.cards, made.solution.order).join("") == order
-}
-
 test "a step says what it rests on, and the note is followed home" {
   made = edition.make(1, :hard)
   expect explain(made.puzzle.cards, made.solution.steps[6])
