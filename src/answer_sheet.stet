@@ -32,7 +32,6 @@ pub fn sheet(made: Edition) -> Html {
 // The dish's name, the note and the order.
 fn caption(made: Edition) -> Html {
   cards = made.puzzle.cards
-  original = made.recipe.lines()
   names = made.solution.order.map(seat => cards[seat].translator.first_name())
   note = Style { size: 70, is_italic: true, align: :middle, color: inks.blue }
   parts: List<Html> = [
@@ -42,7 +41,7 @@ fn caption(made: Edition) -> Html {
       Style { size: 54, is_bold: true, align: :middle },
       "Grandmother’s {made.recipe.dish.title}",
     ),
-    typeset.text(middle, 1425, note, "“{original[original.size - 1].text()}”"),
+    typeset.text(middle, 1425, note, "“{made.recipe.note_line().text()}”"),
     paper.rule(left, right, 1490),
     typeset.text(
       middle,
@@ -56,10 +55,9 @@ fn caption(made: Edition) -> Html {
 }
 
 fn recipe(made: Edition) -> Html {
-  original = made.recipe.lines()
   var y = columns_top + 62
   var parts: List<Html> = [typeset.text(left, columns_top, heading, "What she wrote")]
-  for at, line in original[..original.size - 1] {
+  for at, line in made.recipe.method_lines() {
     parts.push(typeset.text(left, y, Style { size: 34 }, "{at + 1}."))
     parts.push(
       typeset.paragraph(left + 44, edit y, recipe_room - 44, Style { size: 34 }, line.text())

@@ -59,15 +59,15 @@ fn Edition.send_note_on(edit self, journey: Journey) {
     @puzzle.cards[seat] = Card { translator, failing: translator.failing() }
   }
 
-  note = @recipe.lines()[8]
-  @puzzle.entries[8].printed = Line { ..note, phrases: note.phrases.map(_ => journey.end) }
+  note = @recipe.note_line()
+  @puzzle.note().printed = Line { ..note, phrases: note.phrases.map(_ => journey.end) }
 }
 
 test "the left column fits for every recipe, however far each word of the note has to walk" {
   set_time_limit(120s)
   var made = edition.make(1, :easy)
   made.recipe = cookbook.recipes[each(0..cookbook.recipes.size)]
-  for journey in made.recipe.lines()[8].phrases.flat_map(phrase => journeys(phrase)) {
+  for journey in made.recipe.note_line().phrases.flat_map(phrase => journeys(phrase)) {
     made.send_note_on(journey)
     expect misfits(rows_on(recipe(made).xml())).is_empty()
   }

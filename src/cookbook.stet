@@ -127,10 +127,14 @@ fn Dish.method(self) -> Str {
 
 pub data Recipe { dish: Dish, note: Note }
 
-// The method, and then the note at the bottom.
-pub fn Recipe.lines(self) -> List<Line> {
-  @dish.method().lines().map(source => line(source)) + [line(@note.source)]
+pub fn Recipe.method_lines(self) -> List<Line> {
+  @dish.method().lines().map(source => line(source))
 }
+
+pub fn Recipe.note_line(self) -> Line { line(@note.source) }
+
+// The method, and then the note at the bottom.
+pub fn Recipe.lines(self) -> List<Line> { @method_lines() + [@note_line()] }
 
 pub const recipes: List<Recipe> =
   Dish.all.flat_map(dish => dish.notes().map(note => Recipe { dish, note }))

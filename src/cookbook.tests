@@ -4,8 +4,10 @@ fn words_of(recipe: Recipe) -> List<Word> {
   recipe.lines().flat_map(step => step.phrases.map(phrase => phrase.word))
 }
 
-test "every recipe has eight steps and a note" {
-  expect recipes[each(0..recipes.size)].lines().size == 9
+test "every recipe has eight lines of method and then its note" {
+  recipe = recipes[each(0..recipes.size)]
+  expect recipe.lines().size == 9
+  expect recipe.method_lines() == recipe.lines()[..8] and recipe.note_line() == recipe.lines()[8]
 }
 
 test "every note is used" {

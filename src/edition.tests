@@ -16,7 +16,7 @@ test "any number has a puzzle, with nonsense in every line" (number: Number, gra
   original = made.recipe.lines()
   for at, entry in made.puzzle.entries { expect entry.printed.text() != original[at].text() }
   expect made.puzzle.entries.count(entry => entry.remembered is not none) is 3 | 4
-  expect made.puzzle.entries[8].remembered is none
+  expect made.puzzle.note().remembered is none
   expect made.solution.steps.size <= maker.max_steps
 }
 
@@ -33,7 +33,7 @@ test "the check refuses each kind of faulty puzzle" {
   expect not is_sound(no_clues, :medium)
 
   var misprinted = copy good
-  misprinted.puzzle.entries[8].printed = line("[keep] the [egg].")
+  misprinted.puzzle.note().printed = line("[keep] the [egg].")
   expect not is_sound(misprinted, :medium)
 }
 

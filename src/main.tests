@@ -17,7 +17,7 @@ test "the answer has the dish and the note, and the puzzle has neither" with sce
   with_tool(() => {
     question = run_command("puzzle -n 3 -g medium").stdout.replace("[", "").replace("]", "")
     answer = run_command("answer -n 3 -g medium").stdout
-    for secret in [made.recipe.dish.title, made.recipe.lines()[8].text()] {
+    for secret in [made.recipe.dish.title, made.recipe.note_line().text()] {
       expect answer.lower_ascii().contains(secret.lower_ascii())
       expect not question.lower_ascii().contains(secret.lower_ascii())
     }

@@ -61,13 +61,14 @@ fn attempt(recipe: Recipe, grade: Grade, edit rng: random.Rng) -> Draft? {
     if is_sound(draft, grade) returns passes { passes }
   }
 
-  original = recipe.lines()
+  (method, note) = (recipe.method_lines(), recipe.note_line())
+  original = method + [note]
   cards = deal(original, edit rng)
   if not cards.all(card => 1 <= card.failing.size() <= max_card_entries) { return none }
 
   // The family may remember any step of the method that a pencil can cope with, but not the note.
   var memorable = List<Int>(), meet = [[false; 6]; 6]
-  for at, step in original[..original.size - 1] {
+  for at, step in method {
     suspects = step.phrases.map(phrase => pencil.suspects_of(cards, phrase))
     if suspects.any(seats => seats.size > pencil.max_suspects) { continue }
     memorable.push(at)
@@ -88,7 +89,7 @@ fn attempt(recipe: Recipe, grade: Grade, edit rng: random.Rng) -> Draft? {
   rng.shuffle(edit orders)
   rng.shuffle(edit memories)
   for order in orders {
-    if not hides_note(cards, order, original[original.size - 1]) { continue }
+    if not hides_note(cards, order, note) { continue }
     printed = original.map(line => garble_line(cards, order, line))
     if any at in 0..original.size { printed[at] == original[at] } { continue }
     if not everyone_errs(cards, order, original) { continue }

@@ -17,7 +17,7 @@ test "every recipe can be set at every grade" {
   expect draft.puzzle.has_only_order(draft.solution.order)
   expect draft.solution.rounds == grade.rounds
   expect draft.puzzle.entries.count(entry => entry.remembered is not none) is 3 | 4
-  expect draft.puzzle.entries[8].remembered is none
+  expect draft.puzzle.note().remembered is none
   expect draft.puzzle.cards.all(card => card.failing.size() <= max_card_entries)
 }
 

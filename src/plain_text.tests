@@ -23,7 +23,7 @@ test "a stranger finds one order from the page, in the grade's rounds, and it's 
   }
 
   // No word of the note is given away, and one at least has been through two people's hands.
-  trails = read_items(marked(made.recipe.lines()[8])).map(item => page.follow(fitting[0], item).1)
+  trails = read_items(marked(made.recipe.note_line())).map(item => page.follow(fitting[0], item).1)
   expect trails.all(hands => hands.size >= 1) and trails.any(hands => hands.size >= 2)
 
   // Everyone gets something wrong.
@@ -52,7 +52,7 @@ test "each sentence of the answer is true of the page, and they lead in turn to 
   order = left_by(reasoning)[0]
   expect section(answer, "THE ORDER")[0] == order.map(who => page.people[who].name).join(", ")
   expect section(answer, "WALKING THE NOTE HOME").map(trail => read_trail(trail))
-    == read_items(marked(made.recipe.lines()[8])).map(item => page.way_home(order, item))
+    == read_items(marked(made.recipe.note_line())).map(item => page.way_home(order, item))
 }
 
 test "a word that came out unchanged is a clue like any other" {

@@ -19,6 +19,11 @@ pub data Entry { printed: Line, remembered: Line? }
 // Holds nothing that isn't on the puzzle page, so the code that draws it can't leak the answer.
 pub data Puzzle { cards: Cards, entries: List<Entry> }
 
+// The entries are the lines of the method, and then the note.
+pub fn Puzzle.note_index(self) -> Int { @entries.size - 1 }
+
+pub fn Puzzle.note(self) -> edit Entry { @entries[@note_index()] }
+
 pub fn has_everyone_once(order: Order) -> Bool {
   every i in 0..6 {
     every j in 0..i { order[i] != order[j] }

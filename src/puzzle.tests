@@ -7,6 +7,11 @@ test "there are 720 different orders" {
   expect not has_everyone_once([0, 1, 2, 3, 4, 0])
 }
 
+test "the note is the last entry" {
+  given = puzzle_of(relay(), [("[apple]", "[egg]"), ("[bowl]", "[apple]"), ("[cup]", "[chair]")])
+  expect given.note().printed.text() == "Chair"
+}
+
 test "a phrase meets the translators from first to last" {
   expect garble(relay(), [0, 1, 2, 3, 4, 5], phrase("2 apple")) == phrase("2 egg")
   expect garble(relay(), [5, 4, 3, 2, 1, 0], phrase("2 apple")) == phrase("2 bowl")

@@ -7,7 +7,7 @@ import ./maker { Grade }
 import ./masthead
 import ./paper { left, right }
 import ./print_file
-import ./puzzle { Card, Entry, Puzzle }
+import ./puzzle { Card, Puzzle }
 import ./typeset { Style }
 import ./wording
 
@@ -37,7 +37,7 @@ pub fn sheet(given: Puzzle, number: Number, grade: Grade) -> Html {
   }
 
   body.push(order_boxes(1452))
-  body.push(recipe(1590, given.entries))
+  body.push(recipe(1590, given))
   y = 2690
   body.push(
     typeset.paragraph(
@@ -118,8 +118,8 @@ fn order_boxes(y: Int) -> Html {
 }
 
 // The newspaper's version on a clipping, beside a card for the original.
-fn recipe(top: Int, entries: [Entry]) -> Html {
-  height = 130 + entries.size * row_height
+fn recipe(top: Int, given: Puzzle) -> Html {
+  height = 130 + given.entries.size * row_height
   card = left + column + gutter
   heading = Style { size: 42, is_bold: true, align: :middle }
   var parts: List<Html> = [
@@ -136,9 +136,9 @@ fn recipe(top: Int, entries: [Entry]) -> Html {
     paper.rule(card, card + column, top + 98, 3, inks.red),
   ]
 
-  for at, entry in entries {
+  for at, entry in given.entries {
     y = top + 162 + at * row_height
-    label = if at == entries.size - 1 { "P.S." } else { "{at + 1}." }
+    label = if at == given.note_index() { "P.S." } else { "{at + 1}." }
     parts.push(typeset.text(left + 72, y, Style { size: 30, align: :end }, label))
     parts.push(
       typeset.recipe_line(left + 90, y, recipe_room, Style { size: recipe_size }, entry.printed)

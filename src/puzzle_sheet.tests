@@ -3,6 +3,7 @@ import ./lines { Line, Phrase }
 import ./maker { max_card_entries }
 import ./plain_text
 import ./proofreader { Row, misfits, rows_on, words_on }
+import ./puzzle { Entry }
 import ./samples { journeys }
 import ./translators { Translator }
 import ./words { Word }

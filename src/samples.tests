@@ -65,7 +65,7 @@ fn fullest_step(original: Phrase, printed: Phrase) -> Step {
 
 // The longest step that each phrase of the method could have, for each way that it could come out.
 pub fn longest_steps(recipe: Recipe) -> List<Step> {
-  recipe.lines()[..8]
+  recipe.method_lines()
     .flat_map(line => line.phrases)
     .flat_map(
       phrase => journeys(phrase)

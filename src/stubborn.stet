@@ -5,9 +5,8 @@ import ./puzzle { Card, Puzzle }
 import ./words { Word }
 
 pub fn has_stubborn_word(made: Edition) -> Bool {
-  original = made.recipe.lines()
-  hers = original[original.size - 1].phrases
-  printed = made.puzzle.entries[original.size - 1].printed.phrases
+  hers = made.recipe.note_line().phrases
+  printed = made.puzzle.note().printed.phrases
   any at in 0..hers.size { is_stubborn(made.puzzle, printed[at].word, hers[at].word) }
 }
 

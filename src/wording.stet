@@ -67,7 +67,7 @@ pub fn explain(cards: Cards, step: Step) -> Text {
 
 // Follows each phrase of the note home, as in "mend → keep (A)".
 pub fn note_trails(made: Edition) -> List<Text> {
-  note = made.puzzle.entries[made.puzzle.entries.size - 1].printed
+  note = made.puzzle.note().printed
   note.phrases.map(printed => trail(made.puzzle.cards, made.solution.order, printed))
 }
 
