@@ -4,7 +4,7 @@ import ./cookbook { Recipe }
 import ./edition { is_garbling_of, is_sound }
 import ./lines { Line }
 import ./pencil { Solution }
-import ./puzzle { Card, Cards, Entry, Order, Puzzle, garble_line, has_everyone_once }
+import ./puzzle { Card, Cards, Entry, Order, Puzzle, Seat, garble_line, has_everyone_once }
 import ./translators { Translator }
 import ./words { Word }
 
@@ -22,6 +22,9 @@ pub const max_steps = 8
 
 // A puzzle, and everything that goes on its answer sheet.
 pub data Draft { recipe: Recipe, puzzle: Puzzle, solution: Solution }
+
+// The indexes of the lines that the family remembers.
+type Memory = List<Int>
 
 // Every way to choose `size` of the numbers below `count`, each in rising order.
 fn choices(count: Size, size: Size) -> List<List<Int>> {
@@ -66,26 +69,11 @@ fn attempt(recipe: Recipe, grade: Grade, edit rng: random.Rng) -> Draft? {
   cards = deal(original, edit rng)
   if not cards.all(card => 1 <= card.failing.size() <= max_card_entries) { return none }
 
-  // The family may remember any step of the method that a pencil can cope with, but not the note.
-  var memorable = List<Int>(), meet = [[false; 6]; 6]
-  for at, step in method {
-    suspects = step.phrases.map(phrase => pencil.suspects_of(cards, phrase))
-    if suspects.any(seats => seats.size > pencil.max_suspects) { continue }
-    memorable.push(at)
-    for seats in suspects {
-      for one in seats {
-        for other in seats { meet[one][other] = true }
-      }
-    }
-  }
-
-  // If two neighbors never touch the same phrase, nothing can show which of them came first.
-  var orders =
-    puzzle.all_orders.filter(order => every at in 1..6 { meet[order[at - 1]][order[at]] })
+  memorable = memorable_lines(cards, method)
+  var orders = discoverable_orders(memorable)
   if orders.is_empty() { return none }
-  var memories = (choices(memorable.size, 3) + choices(memorable.size, 4)).map(
-    chosen => chosen.map(at => memorable[at])
-  )
+  fullest_memory = memorable.map(line => line.at)
+  var memories = three_or_four_of(fullest_memory)
   rng.shuffle(edit orders)
   rng.shuffle(edit memories)
   for order in orders {
@@ -93,36 +81,80 @@ fn attempt(recipe: Recipe, grade: Grade, edit rng: random.Rng) -> Draft? {
     printed = original.map(line => garble_line(cards, order, line))
     if any at in 0..original.size { printed[at] == original[at] } { continue }
     if not everyone_errs(cards, order, original) { continue }
-    all_clues = pencil.clues_in(remembering(memorable, cards, original, printed))
-    if pencil.solve(all_clues) is none { continue }
+    fullest = remembering(fullest_memory, cards, original, printed)
+    (given, solution) = forget_down_to(grade, fullest, memories) else continue
 
-    for memory in memories {
-      solution =
-        pencil.solve(all_clues.filter(clue => memory.has(clue.line_number - 1))) else continue
-      if solution.rounds == grade.rounds and solution.steps.size <= max_steps {
-        given = remembering(memory, cards, original, printed)
+    // This order printed the page, so the pencil has found it, and no other fits.
+    prove has_everyone_once(order)
+    proof garbling_explains(given, order, original)
+    proof solving_finds_the_only_order(given, order, solution)
+    prove if is_garbling_of(given, order, recipe) returns passes { passes }
+    return Draft { recipe, puzzle: given, solution }
+  }
 
-        // The clues that were just solved are the ones on this page.
-        prove every at in memory { memorable.has(at) }
-        proof pencil.forgetting_drops_clues(
-          remembering(memorable, cards, original, printed),
-          given,
-          memory,
-          original.size,
-        )
-        prove if pencil.clues_in(given) returns clues {
-          clues == all_clues.filter(clue => memory.has(clue.line_number - 1))
-        }
+  none
+}
 
-        // This order printed the page, so the pencil has found it, and no other fits.
-        prove has_everyone_once(order)
-        prove solution.uses_only(given)
-        proof garbling_explains(given, order, original)
-        proof solving_finds_the_only_order(given, order, solution)
-        prove if is_garbling_of(given, order, recipe) returns passes { passes }
-        return Draft { recipe, puzzle: given, solution }
+// A line that the family could remember: its index, and the suspects for each of its phrases.
+data Memorable { at: Int, suspects: List<List<Seat>> }
+
+// The lines of the method that a pencil can cope with.
+fn memorable_lines(cards: Cards, method: [Line]) -> List<Memorable> {
+  var found = List<Memorable>()
+  for at, line in method {
+    suspects = line.phrases.map(phrase => pencil.suspects_of(cards, phrase))
+    if suspects.any(seats => seats.size > pencil.max_suspects) { continue }
+    found.push(Memorable { at, suspects })
+  }
+
+  found
+}
+
+// If two neighbors never touch the same phrase, nothing can show which of them came first.
+fn discoverable_orders(memorable: [Memorable]) -> List<Order> {
+  claim every order in result { has_everyone_once(order) }
+
+  var meet = [[false; 6]; 6]
+  for line in memorable {
+    for seats in line.suspects {
+      for one in seats {
+        for other in seats { meet[one][other] = true }
       }
     }
+  }
+
+  puzzle.all_orders.filter(order => every at in 1..6 { meet[order[at - 1]][order[at]] })
+}
+
+fn three_or_four_of(memory: Memory) -> List<Memory> {
+  (choices(memory.size, 3) + choices(memory.size, 4)).map(chosen => chosen.map(at => memory[at]))
+}
+
+// Cuts what the family remembers down to the first of these memories that gives the grade.
+fn forget_down_to(grade: Grade, fullest: Puzzle, memories: [Memory]) -> (Puzzle, Solution)? {
+  claim if result is some((given, solution)) {
+    is_forgetful_copy(given, fullest)
+      and solution.rounds == grade.rounds
+      and solution.is_reasoned()
+      and solution.uses_only(given)
+  }
+
+  claim if result is some((given, solution)) {
+    if pencil.solve(pencil.clues_in(given)) returns solved { solved == solution }
+  }
+
+  all_clues = pencil.clues_in(fullest)
+  if pencil.solve(all_clues) is none { return none }
+  for memory in memories {
+    clues = all_clues.filter(clue => memory.has(clue.line_number - 1))
+    solution = pencil.solve(clues) else continue
+    if solution.rounds != grade.rounds or solution.steps.size > max_steps { continue }
+    given = remembering_only(memory, fullest)
+
+    // The clues that were just solved are the ones on this page.
+    proof pencil.forgetting_drops_clues(fullest, given, memory, fullest.entries.size)
+    prove if pencil.clues_in(given) returns on_page { on_page == clues }
+    return (given, solution)
   }
 
   none
@@ -184,11 +216,20 @@ fn everyone_errs(cards: Cards, order: Order, original: [Line]) -> Bool {
   true
 }
 
-fn remembering(memory: [Int], cards: Cards, original: [Line], printed: [Line]) -> Puzzle {
+fn remembering(memory: Memory, cards: Cards, original: [Line], printed: [Line]) -> Puzzle {
   entries = List.filled_by(original.size, at => Entry {
     printed: printed[at],
     remembered: if memory.has(at) { original[at] } else { none },
   })
 
   Puzzle { cards, entries }
+}
+
+fn remembering_only(memory: Memory, fullest: Puzzle) -> Puzzle {
+  entries = List.filled_by(fullest.entries.size, at => Entry {
+    printed: fullest.entries[at].printed,
+    remembered: if memory.has(at) { fullest.entries[at].remembered } else { none },
+  })
+
+  Puzzle { cards: fullest.cards, entries }
 }

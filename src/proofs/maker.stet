@@ -1,6 +1,16 @@
 // Lemmas for the claims in maker.stet.
 part of maker
 
+// Whether it's the same page, except that the family may remember fewer of its lines.
+spec fn is_forgetful_copy(given: Puzzle, fullest: Puzzle) -> Bool {
+  given.cards == fullest.cards
+    and given.entries.size == fullest.entries.size
+    and every at, entry in given.entries {
+      entry.printed == fullest.entries[at].printed
+        and (entry.remembered is none or entry.remembered == fullest.entries[at].remembered)
+    }
+}
+
 // If a pencil solves a puzzle that was printed by some order, it finds that order, and no other
 // fits.
 proof fn solving_finds_the_only_order(given: Puzzle, order: Order, solution: Solution) {
