@@ -27,10 +27,7 @@ pub fn sheet(chosen: [Edition]) -> Html {
 // Also returns how far down the page they reach.
 fn all_levels(chosen: [Edition], size: Int) -> (Html, Int) {
   bold = Style { size, is_bold: true }
-  labels = List.filled_by(
-    chosen.size,
-    at => "{at + 1}. {wording.label(chosen[at].number, chosen[at].grade)}",
-  )
+  labels = wording.book_labels(chosen)
   widest =
     labels.map(label => typeset.measure(label, bold)).max() else panic("a book is never empty")
   hints_left = left + widest + size

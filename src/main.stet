@@ -5,6 +5,7 @@ import ./answer_sheet
 import ./binding
 import ./book { BookSize, Refusal }
 import ./edition { Edition, Number }
+import ./file_names { FileNames }
 import ./hints { Level }
 import ./maker { Grade }
 import ./plain_text
@@ -61,16 +62,29 @@ fn random_number() -> Number { 1 + Random.below(99_999) }
 
 fn Wanted.make(self) -> Edition { edition.make(@number else random_number(), @grade) }
 
-fn save_sheets(folder: Path, made: Edition) {
-  (puzzle_name, answer_name) = (sheet_name(made, "puzzle"), sheet_name(made, "answer"))
+// The report has the lines of `contents`, and then the files' names. A file is drawn only when its
+// turn comes, so that a folder that can't be made is reported at once.
+fn save_and_report(
+  folder: Path,
+  names: FileNames,
+  puzzles: fn() -> Text,
+  answers: fn() -> Text,
+  contents: [Text] = [],
+) {
   io.make_folders(folder)
-  io.save("{folder}/{puzzle_name}", puzzle_sheet.draw(made.puzzle, made.number, made.grade))
-  io.save("{folder}/{answer_name}", answer_sheet.draw(made))
-  io.write_stdout("Saved {puzzle_name}\nSaved {answer_name}\n")
+  io.save("{folder}/{names.puzzles}", puzzles())
+  io.save("{folder}/{names.answers}", answers())
+  report = contents + ["Saved {names.puzzles}", "Saved {names.answers}"]
+  io.write_stdout("{report.join("\n")}\n")
 }
 
-fn sheet_name(made: Edition, kind: Str) -> Text {
-  "geese-{made.number}-{made.grade.name}-{kind}.svg"
+fn save_sheets(folder: Path, made: Edition) {
+  save_and_report(
+    folder,
+    file_names.of_sheets(made.number, made.grade),
+    puzzles: () => puzzle_sheet.draw(made.puzzle, made.number, made.grade),
+    answers: () => answer_sheet.draw(made),
+  )
 }
 
 fn save_book(folder: Path, wanted: WantedBook) {
@@ -83,19 +97,13 @@ fn save_book(folder: Path, wanted: WantedBook) {
 
   from = wanted.from else random_number()
   chosen = book.choose(from, wanted.size, wanted.grade, wanted.last)
-  var stem = "geese-book-{from}-{wanted.size}-{wanted.grade?.name else "mixed"}"
-  if wanted.last is some(number) { stem.add("-last-{number}") }
-  (puzzles_name, answers_name) = ("{stem}-puzzles.html", "{stem}-answers.html")
-  io.make_folders(folder)
-  io.save("{folder}/{puzzles_name}", binding.puzzles(chosen))
-  io.save("{folder}/{answers_name}", binding.answers(chosen))
-
-  var report = ""
-  for at, made in chosen {
-    report.add("{at + 1}. {wording.label(made.number, made.grade)}\n")
-  }
-
-  io.write_stdout("{report}Saved {puzzles_name}\nSaved {answers_name}\n")
+  save_and_report(
+    folder,
+    file_names.of_book(from, wanted.size, wanted.grade, wanted.last),
+    puzzles: () => binding.puzzles(chosen),
+    answers: () => binding.answers(chosen),
+    contents: wording.book_labels(chosen),
+  )
 }
 
 fn run(command: Command) {

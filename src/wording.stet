@@ -25,6 +25,11 @@ pub const how_to_reason: Text =
 
 pub fn label(number: Number, grade: Grade) -> Text { "No. {number}, {grade.name}" }
 
+// What a book calls each of its puzzles, as in "2. No. 1, medium".
+pub fn book_labels(chosen: [Edition]) -> List<Text> {
+  List.filled_by(chosen.size, at => "{at + 1}. {label(chosen[at].number, chosen[at].grade)}")
+}
+
 pub table promise(grade: Grade) -> Str {
   :easy   => "Each clue can be read on its own."
   :medium => "One deduction has to build on another."
