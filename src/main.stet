@@ -14,18 +14,19 @@ import ./wording
 
 // Makes puzzles in which you trace a garbled recipe back through six translators.
 type Command =
-  | save(folder: cli.File, Wanted)      // save the sheets to print, as SVG files in a folder
-  | book(folder: cli.File, WantedBook)  // save a book and its answers, as HTML files in a folder
-  | puzzle(Wanted)                      // print a puzzle as text
-  | answer(Known)                       // print a puzzle's answer as text
-  | hint(WantedHint)                    // print a hint for a puzzle
+  // save the sheets to print, as SVG files in a folder
+  | save(folder: cli.File, SaveOrPuzzleOptions)
+  | book(folder: cli.File, BookOptions)  // save a book and its answers, as HTML files in a folder
+  | puzzle(SaveOrPuzzleOptions)          // print a puzzle as text
+  | answer(AnswerOptions)                // print a puzzle's answer as text
+  | hint(HintOptions)                    // print a hint for a puzzle
 
-data Wanted {
+data SaveOrPuzzleOptions {
   number: Number?,       // which puzzle, from 1 up; a random one if it's left out
   grade: Grade = :easy,  // how long a chain of reasoning it needs
 }
 
-data WantedBook {
+data BookOptions {
   from: Number?,                   // the lowest number to use; a random one if it's left out
   size: BookSize = book.max_size,  // how many puzzles
   grade: Grade?,                   // the grade of them all; a mixture if it's left out
@@ -33,34 +34,34 @@ data WantedBook {
 }
 
 // Both are required, or it would be too easy to get the answer to another puzzle.
-data Known {
+data AnswerOptions {
   number: Number,  // the number on the puzzle
   grade: Grade,    // the grade on the puzzle
 }
 
-data WantedHint {
+data HintOptions {
   number: Number,    // the number on the puzzle
   grade: Grade,      // the grade on the puzzle
   level: Level = 1,  // 1 for the words to try, 2 for the first step, 3 for who came first
 }
 
 Command is cli.Cli
-Wanted is cli.Cli { number as "-n --number", grade as "-g --grade" }
+SaveOrPuzzleOptions is cli.Cli { number as "-n --number", grade as "-g --grade" }
 
-WantedBook is cli.Cli {
+BookOptions is cli.Cli {
   from as "-f --from", size as "-s --size", grade as "-g --grade"
 }
 
-Known is cli.Cli { number as "-n --number", grade as "-g --grade" }
+AnswerOptions is cli.Cli { number as "-n --number", grade as "-g --grade" }
 
-WantedHint is cli.Cli {
+HintOptions is cli.Cli {
   number as "-n --number", grade as "-g --grade", level as "-l --level"
 }
 
 // A random number is kept short, since people type it to get the answer.
 fn random_number() -> Number { 1 + Random.below(99_999) }
 
-fn Wanted.make(self) -> Edition { edition.make(@number else random_number(), @grade) }
+fn SaveOrPuzzleOptions.make(self) -> Edition { edition.make(@number else random_number(), @grade) }
 
 // The report has the lines of `contents`, and then the files' names. A file is drawn only when its
 // turn comes, so that a folder that can't be made is reported at once.
@@ -87,19 +88,24 @@ fn save_sheets(folder: Path, made: Edition) {
   )
 }
 
-fn save_book(folder: Path, wanted: WantedBook) {
+fn save_book(folder: Path, options: BookOptions) {
   // A book that's refused leaves nothing behind.
   claim if fails Refusal(_) { io.make_folders never called and io.save never called }
 
   // Both files are bound with the chosen number last.
-  claim before binding.puzzles(bound) { wanted.last is none or bound.last()?.number == wanted.last }
-  claim before binding.answers(bound) { wanted.last is none or bound.last()?.number == wanted.last }
+  claim before binding.puzzles(bound) {
+    options.last is none or bound.last()?.number == options.last
+  }
 
-  from = wanted.from else random_number()
-  chosen = book.choose(from, wanted.size, wanted.grade, wanted.last)
+  claim before binding.answers(bound) {
+    options.last is none or bound.last()?.number == options.last
+  }
+
+  from = options.from else random_number()
+  chosen = book.choose(from, options.size, options.grade, options.last)
   save_and_report(
     folder,
-    file_names.of_book(from, wanted.size, wanted.grade, wanted.last),
+    file_names.of_book(from, options.size, options.grade, options.last),
     puzzles: () => binding.puzzles(chosen),
     answers: () => binding.answers(chosen),
     contents: wording.book_labels(chosen),
@@ -111,25 +117,25 @@ fn run(command: Command) {
   claim before io.save(_, _) { io.write_stdout never called }
 
   match command {
-    :save(folder, wanted) => save_sheets(folder.path(), wanted.make())
-    :book(folder, wanted) => save_book(folder.path(), wanted)
-    :puzzle(wanted) => {
-      made = wanted.make()
+    :save(folder, options) => save_sheets(folder.path(), options.make())
+    :book(folder, options) => save_book(folder.path(), options)
+    :puzzle(options) => {
+      made = options.make()
       io.write_stdout(plain_text.puzzle_text(made.puzzle, made.number, made.grade))
     }
-    :answer(known) =>
-      io.write_stdout(plain_text.answer_text(edition.make(known.number, known.grade)))
-    :hint(wanted) => {
-      made = edition.make(wanted.number, wanted.grade)
-      io.write_stdout("{hints.text(made.puzzle.cards, made.solution, wanted.level)}\n")
+    :answer(options) =>
+      io.write_stdout(plain_text.answer_text(edition.make(options.number, options.grade)))
+    :hint(options) => {
+      made = edition.make(options.number, options.grade)
+      io.write_stdout("{hints.text(made.puzzle.cards, made.solution, options.level)}\n")
     }
   }
 }
 
 fn advice_on_ending(number: Number) -> LogLine {
-  options = book.grades_to_end_with(number).map(grade => "--grade {grade.name}")
-  if options.is_empty() { return "no grade will do, so try another number" }
-  system.unquoted_line("try {options.join(" or ")}")
+  choices = book.grades_to_end_with(number).map(grade => "--grade {grade.name}")
+  if choices.is_empty() { return "no grade will do, so try another number" }
+  system.unquoted_line("try {choices.join(" or ")}")
 }
 
 fn main() -> u8 {
