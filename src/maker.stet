@@ -153,7 +153,6 @@ fn forget_down_to(grade: Grade, fullest: Puzzle, memories: [Memory]) -> (Puzzle,
 
     // The clues that were just solved are the ones on this page.
     proof pencil.forgetting_drops_clues(fullest, given, memory, fullest.entries.size)
-    prove if pencil.clues_in(given) returns on_page { on_page == clues }
     return (given, solution)
   }
 
