@@ -50,21 +50,28 @@ pub fn search(recipe: Recipe, grade: Grade, attempts: Int, edit rng: random.Rng)
     if is_sound(draft, grade) returns passes { passes }
   }
 
+  (method, note) = (recipe.method_lines(), recipe.note_line())
   for _ in 0..attempts {
-    if attempt(recipe, grade, edit rng) is some(draft) { return draft }
+    if attempt(recipe, method, note, grade, edit rng) is some(draft) { return draft }
   }
 
   none
 }
 
 // Tries one random set of cards in every order, with every choice of lines to remember.
-fn attempt(recipe: Recipe, grade: Grade, edit rng: random.Rng) -> Draft? {
+fn attempt(
+  recipe: Recipe,
+  method: [Line],
+  note: Line,
+  grade: Grade,
+  edit rng: random.Rng,
+) -> Draft? {
+  proved require method == recipe.method_lines() and note == recipe.note_line()
   claim if result is some(draft) { draft.recipe == recipe }
   claim if result is some(draft) {
     if is_sound(draft, grade) returns passes { passes }
   }
 
-  (method, note) = (recipe.method_lines(), recipe.note_line())
   original = method + [note]
   cards = deal(original, edit rng)
   if not cards.all(card => 1 <= card.failing.size() <= max_card_entries) { return none }
